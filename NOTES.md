@@ -1,0 +1,13 @@
+# Notes
+
+## Open questions
+- **Which terms count as confirming a rule?** A rule of order L can be fitted to almost any 2L terms, so only those after the first 2L are counted as spare. Counting all that follow the first L would call most random data confirmed.
+- **How large can the prime be?** SPEC.md has products accumulate in double words, so the prime is taken to be one word: any prime below 2^64.
+
+## Rules that must always hold
+1. The rule that's found reproduces every term that I supplied.
+2. No shorter rule reproduces them.
+3. A jump gives exactly the term that stepping would give, however long the index or large the prime.
+4. A running sum is exactly what adding up the stepped terms would give.
+5. A rule with no spare terms is marked as unconfirmed, and so is every answer from it. A term is counted as confirming a rule only if the terms before it predicted it.
+6. I never get an answer for a modulus that isn't prime, and no prime is refused.
