@@ -1,0 +1,96 @@
+// Arithmetic modulo a number of one word. A residue is a number that's below the modulus.
+import u128
+
+pub type Modulus = u64 where it >= 2
+
+pub fn subtract(a: u64, b: u64, modulus: Modulus) -> u64 {
+  require a < modulus, b < modulus
+  claim result == (a + modulus - b) % modulus
+
+  if a >= b { a - b } else { modulus - (b - a) }
+}
+
+pub fn negate(a: u64, modulus: Modulus) -> u64 {
+  require a < modulus
+
+  subtract(0, a, modulus)
+}
+
+pub fn multiply(a: u64, b: u64, modulus: Modulus) -> u64 {
+  claim result == a * b % modulus
+
+  product = u128.mul_wide(a, b)
+  ProductSum { low: product.low, high: product.high, carries: 0 }.reduce(modulus)
+}
+
+pub fn power(base: u64, exponent: u64, modulus: Modulus) -> u64 {
+  var product: u64 = 1, square = base, bits = exponent
+  while bits > 0 {
+    if bits % 2 == 1 { product = multiply(product, square, modulus) }
+    square = multiply(square, square, modulus)
+    bits /= 2
+  }
+
+  product
+}
+
+// This uses Fermat's little theorem, which only holds for a prime.
+pub fn inverse(a: u64, prime: Modulus) -> u64 {
+  require 0 < a < prime
+
+  power(a, prime - 2, prime)
+}
+
+// A sum of products that hasn't been reduced yet. It's a double word, with a count of the times
+// that it overflowed, so that a sum of any length is reduced only once, at its end.
+pub type ProductSum { low: u64, high: u64, carries: u64 }
+
+pub spec fn ProductSum.value(self) -> Int { (@carries * (1 << 64) + @high) * (1 << 64) + @low }
+
+pub fn ProductSum.new() -> ProductSum { ProductSum { low: 0, high: 0, carries: 0 } }
+
+pub inline fn ProductSum.add(edit self, a: u64, b: u64) {
+  claim if old @carries < u64.max_value() { @value() == (old self).value() + a * b }
+
+  // Written this way, the carries compile to add and adc. The count can't wrap in fewer than 2^64
+  // calls, which is more than any list has items.
+  product = u128.mul_wide(a, b)
+  @low = @low +% product.low
+  high = product.high +% u64(@low < product.low)
+  @high = @high +% high
+  @carries = @carries +% u64(@high < high)
+}
+
+pub inline fn ProductSum.reduce(self, modulus: Modulus) -> u64 {
+  claim result == @value() % modulus
+
+  proof leading_words_can_be_reduced(@carries, @high, modulus)
+  proof leading_words_can_be_reduced(@carries * (1 << 64) + @high, @low, modulus)
+
+  var high = @high
+  if @carries > 0 or high >= modulus {
+    carries = if @carries < modulus { @carries } else { @carries % modulus }
+    high = remainder(carries, high, modulus)
+  }
+
+  remainder(high, @low, modulus)
+}
+
+inline fn remainder(high: u64, low: u64, modulus: Modulus) -> u64 {
+  require high < modulus
+  claim result == (high * (1 << 64) + low) % modulus
+
+  division = high.div_wide(low, modulus)
+  proof division_is_unique(high * (1 << 64) + low, modulus, division.0, division.1)
+  division.1
+}
+
+// One step of long division.
+proof fn leading_words_can_be_reduced(leading: Int, word: Int, modulus: Int) {
+  require leading >= 0, word >= 0, modulus > 0
+  claim (leading % modulus * (1 << 64) + word) % modulus == (leading * (1 << 64) + word) % modulus
+
+  rest = leading % modulus * (1 << 64) + word
+  quotient = leading / modulus * (1 << 64) + rest / modulus
+  division_is_unique(leading * (1 << 64) + word, modulus, quotient, rest % modulus)
+}
