@@ -1,0 +1,10 @@
+// A sequence that follows a linear rule, held as a fraction of two polynomials.
+import ../arithmetic/modular { Modulus }
+
+// Term n is the coefficient of x^n in the power series of numerator / denominator. The rule
+// a(n) = c1 a(n-1) + c2 a(n-2) + ... has the denominator 1 - c1 x - c2 x^2 - ..., and the numerator
+// settles the first terms. Zeros at the top are kept, so that the sizes give the rule's order.
+pub data Series { numerator: List<u64>, denominator: List<u64>, prime: Modulus }
+  where denominator.size == numerator.size + 1
+
+pub fn Series.order(self) -> Size { @numerator.size }

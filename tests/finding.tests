@@ -1,0 +1,72 @@
+import random
+import recurrence { NotPrime }
+import ./plain { Sequence }
+
+fn expect_shortest_rule(terms: [u64], prime: u64) {
+  rule = recurrence.find_unsigned(terms, prime)
+  order = rule.order()
+  expect rule.prime() == prime and rule.coefficients().size == order
+
+  found = Sequence { first: terms[..order], coefficients: rule.coefficients(), prime }
+  expect found.terms(terms.size) == terms
+
+  // A still shorter rule would be one of these too, with zeros added.
+  expect order == 0 or not plain.has_rule_of_order(terms, order - 1, prime)
+  expect plain.has_rule_of_order(terms, order, prime)
+}
+
+fn coefficients_modulo_101(terms: [Int]) -> List<u64> { recurrence.find(terms, 101).coefficients() }
+
+test coefficients_modulo_101 {
+  [0, 1, 1, 2, 3, 5]   => [1, 1]
+  [0, 1, 4, 9, 16, 25] => [3, 98, 1]
+  [1, -2, 4, -8]       => [99]
+  [1, 1000, 1_000_000] => [91]
+  [7, 1, 2, 4, 8, 16]  => [2, 0]
+  [1, 0, 0, 0]         => [0]
+  [0, 101, -202]       => []
+  []                   => []
+}
+
+test "the largest and smallest terms are reduced" {
+  largest_prime = u64.max_value() - 58
+  expect recurrence.find([1, Int.min_value()], largest_prime).coefficients() == [(1 << 63) - 59]
+  expect recurrence.find_unsigned([1, u64.max_value()], largest_prime).coefficients() == [58]
+}
+
+test "every short sequence modulo a small prime gets its shortest rule" {
+  (prime, longest) = each((2, 10), (3, 6), (5, 4))
+  for size in 0..=longest {
+    for digits in 0..prime.pow(size) {
+      terms = List.filled_by(size, place => u64(digits / prime.pow(place) % prime))
+      expect_shortest_rule(terms, u64(prime))
+    }
+  }
+}
+
+test "a sequence gets its shortest rule, even with one term changed" (seed: u64) {
+  var rng = random.new(seed)
+  for prime in plain.primes {
+    order = rng.below(16)
+    var terms = plain.random_sequence(edit rng, order, prime).terms(1 + rng.below(40))
+    expect_shortest_rule(terms, prime)
+
+    at = rng.below(terms.size)
+    terms[at] = plain.add(terms[at], 1, prime)
+    expect_shortest_rule(terms, prime)
+  }
+}
+
+test "a hundred terms with no pattern get their shortest rule" {
+  var rng = random.new(1)
+  prime = each(plain.primes)
+  expect_shortest_rule(plain.random_residues(edit rng, 100, prime), prime)
+}
+
+test "a modulus that isn't prime is refused" {
+  modulus = each(u64(0), 1, 4, 561, 1_000_000_000, u64.max_value())
+  expect recurrence.find([1, 1, 1], modulus) fails NotPrime { .. }
+  expect recurrence.find_unsigned([], modulus) fails NotPrime { .. }
+}
+
+expect "{NotPrime { modulus: 10 }}" == "the modulus 10 isn't prime"

@@ -1,0 +1,68 @@
+// Slow and obvious versions to compare the package with. They use none of its code.
+import random
+import u128
+
+// The smallest primes, the usual ones, and those on each side of 2^31, 2^32 and 2^63.
+pub const primes: List<u64> = [
+  2, 3, 7, 998_244_353, 1_000_000_007, 2_147_483_647, 2_147_483_659, 4_294_967_291, 4_294_967_311,
+  9_223_372_036_854_775_783, 9_223_372_036_854_775_837, 18_446_744_073_709_551_557,
+]
+
+pub fn add(a: u64, b: u64, prime: u64) -> u64 { u64((i128(a) + b) % prime) }
+
+pub fn multiply(a: u64, b: u64, prime: u64) -> u64 {
+  product = u128.mul_wide(a, b)
+  product.high.div_wide(product.low, prime).1
+}
+
+// After its first terms, a(n) = coefficients[0] a(n-1) + coefficients[1] a(n-2) + ...
+pub data Sequence { first: List<u64>, coefficients: List<u64>, prime: u64 }
+
+// Returns the first terms, by stepping.
+pub fn Sequence.terms(self, count: Size) -> List<u64> {
+  var terms = copy @first.first_items(count)
+  while terms.size < count {
+    var next: u64 = 0
+    for back, coefficient in @coefficients {
+      next = add(next, multiply(coefficient, terms[terms.size - 1 - back], @prime), @prime)
+    }
+
+    terms.push(next)
+  }
+
+  terms
+}
+
+// Whether any rule of this order gives the terms. Each term after the first few is a linear
+// equation in the coefficients, and Gaussian elimination shows whether those have a solution.
+pub fn has_rule_of_order(terms: [u64], order: Size, prime: u64) -> Bool {
+  var equations = List<List<u64>>()
+  for at in order..terms.size { equations.push(copy terms[at - order..at + 1]) }
+  for column in 0..order {
+    found = equations.find_where(equation => equation[column] != 0) else continue
+    pivot = equations.remove(found)
+    for edit equation in equations {
+      minus_factor = prime - equation[column]
+      for i in 0..=order {
+        scaled = multiply(equation[i], pivot[column], prime)
+        equation[i] = add(scaled, multiply(pivot[i], minus_factor, prime), prime)
+      }
+    }
+  }
+
+  equations.all(equation => equation[order] == 0)
+}
+
+// Zeros and the largest residue are favored, since they cause the odd cases.
+pub fn random_residues(edit rng: random.Rng, count: Size, prime: u64) -> List<u64> {
+  List.filled_by(count, _ => match rng.below(6) {
+    0 => 0
+    1 => prime - 1
+    else => rng.next() % prime
+  })
+}
+
+pub fn random_sequence(edit rng: random.Rng, order: Size, prime: u64) -> Sequence {
+  first = random_residues(edit rng, order, prime)
+  Sequence { first, coefficients: random_residues(edit rng, order, prime), prime }
+}
