@@ -6,9 +6,10 @@ import ./arithmetic/modular { Modulus }
 import ./arithmetic/primes
 import ./series/berlekamp_massey
 import ./series/series { Series }
+import ./wording
 
 // A linear recurrence modulo a prime, together with the terms that it starts from.
-pub type Rule { series: Series }
+pub type Rule { series: Series, supplied_terms: Size }
 
 // Finding a rule takes division, which only works modulo a prime.
 pub data NotPrime { modulus: u64 }
@@ -20,12 +21,22 @@ NotPrime is Shown {
 // Finds the shortest rule that gives all these terms modulo the prime. The first has index 0. They
 // may be negative, and needn't be reduced.
 pub fn find(terms: [Int], prime: u64) -> Rule fails NotPrime {
+  claim fails == not primes.is_prime(prime)
+  claim if succeeds {
+    result.prime() == prime and result.counts_spare_terms_of(terms.size)
+  }
+
   modulus = checked_prime(prime)
   rule_for(terms.map(term => u64(i128(term).floor_mod(modulus))), modulus)
 }
 
 // Like `find`, for terms that may be 2^63 or more.
 pub fn find_unsigned(terms: [u64], prime: u64) -> Rule fails NotPrime {
+  claim fails == not primes.is_prime(prime)
+  claim if succeeds {
+    result.prime() == prime and result.counts_spare_terms_of(terms.size)
+  }
+
   modulus = checked_prime(prime)
   rule_for(terms.map(term => term % modulus), modulus)
 }
@@ -36,7 +47,7 @@ fn checked_prime(modulus: u64) -> Modulus {
 }
 
 fn rule_for(residues: [u64], prime: Modulus) -> Rule {
-  Rule { series: berlekamp_massey.shortest_series(residues, prime) }
+  Rule { series: berlekamp_massey.shortest_series(residues, prime), supplied_terms: residues.size }
 }
 
 pub fn Rule.prime(self) -> u64 { @series.prime }
@@ -48,4 +59,28 @@ pub fn Rule.order(self) -> Size { @series.order() }
 // in zeros if the sequence begins with terms that don't affect the rest.
 pub fn Rule.coefficients(self) -> List<u64> {
   @series.denominator[1..].map(coefficient => modular.negate(coefficient, @series.prime))
+}
+
+// How many of the supplied terms confirmed the rule. It takes twice its order to settle a rule, so
+// only the terms after those could have contradicted it.
+pub fn Rule.spare_terms(self) -> Size { max(@supplied_terms - 2 * @order(), 0) }
+
+// Any terms at all fit some rule, so one that's unconfirmed is only a guess.
+pub fn Rule.is_confirmed(self) -> Bool { @spare_terms() > 0 }
+
+// Shows the rule as "a(n) = 2 a(n-1) - a(n-3) mod 101 for n >= 3, confirmed by 4 spare terms".
+Rule is Shown {
+  fn text(self) -> Text {
+    formula = wording.formula(@coefficients(), @prime())
+    "a(n) = {formula} mod {@prime()} for n >= {@order()}, {wording.confirmation(@spare_terms())}"
+  }
+}
+
+// What the claims say of a rule that was found from this many terms.
+pub spec fn Rule.counts_spare_terms_of(self, supplied: Int) -> Bool {
+  if supplied > 2 * @order() {
+    @is_confirmed() and @spare_terms() == supplied - 2 * @order()
+  } else {
+    not @is_confirmed() and @spare_terms() == 0
+  }
 }
