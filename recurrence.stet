@@ -1,15 +1,34 @@
-// Finds the shortest linear rule behind a sequence modulo a prime.
+// Finds the shortest linear rule behind a sequence modulo a prime, and jumps to terms at indexes
+// of any length.
+//
+//     rule = recurrence.find([0, 1, 1, 2, 3, 5, 8, 13], 1_000_000_007)
+//     answer = rule.term(big.Nat.from_u64(10).pow(300))
 
 pub module
 
+import big { Nat }
 import ./arithmetic/modular { Modulus }
 import ./arithmetic/primes
 import ./series/berlekamp_massey
+import ./series/jump
 import ./series/series { Series }
 import ./wording
 
 // A linear recurrence modulo a prime, together with the terms that it starts from.
 pub type Rule { series: Series, supplied_terms: Size }
+
+// A term or a sum modulo the prime, with how many supplied terms confirmed the rule that gave it.
+// It's a variant, so that a caller can't take the value without seeing whether it's a guess.
+pub type Answer = confirmed(value: u64, spare_terms: Size) | unconfirmed(value: u64)
+
+Answer is Shown {
+  fn text(self) -> Text {
+    match self {
+      :confirmed(value, spare_terms) => "{value} ({wording.confirmation(spare_terms)})"
+      :unconfirmed(value) => "{value} ({wording.confirmation(0)})"
+    }
+  }
+}
 
 // Finding a rule takes division, which only works modulo a prime.
 pub data NotPrime { modulus: u64 }
@@ -50,6 +69,17 @@ fn rule_for(residues: [u64], prime: Modulus) -> Rule {
   Rule { series: berlekamp_massey.shortest_series(residues, prime), supplied_terms: residues.size }
 }
 
+// Returns a(index). The time grows with the index's digits times the square of the rule's order.
+pub fn Rule.term(self, index: Nat) -> Answer {
+  claim result.reports(@spare_terms())
+
+  @answer(jump.term(@series, index))
+}
+
+fn Rule.answer(self, value: u64) -> Answer {
+  if @is_confirmed() { :confirmed(value, @spare_terms()) } else { :unconfirmed(value) }
+}
+
 pub fn Rule.prime(self) -> u64 { @series.prime }
 
 // How many earlier terms each term is made from. The rule holds from this index on.
@@ -82,5 +112,13 @@ pub spec fn Rule.counts_spare_terms_of(self, supplied: Int) -> Bool {
     @is_confirmed() and @spare_terms() == supplied - 2 * @order()
   } else {
     not @is_confirmed() and @spare_terms() == 0
+  }
+}
+
+// What the claims say of an answer from a rule that has this many spare terms.
+pub spec fn Answer.reports(self, spare_terms: Int) -> Bool {
+  match self {
+    :confirmed(_, reported) => spare_terms > 0 and reported == spare_terms
+    :unconfirmed(_) => spare_terms == 0
   }
 }

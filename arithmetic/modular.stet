@@ -61,6 +61,14 @@ pub inline fn ProductSum.add(edit self, a: u64, b: u64) {
   @carries = @carries +% u64(@high < high)
 }
 
+pub inline fn ProductSum.double(edit self) {
+  claim @value() == 2 * (old self).value()
+
+  @carries = 2 * @carries + (@high >> 63)
+  @high = (@high +% @high) + (@low >> 63)
+  @low = @low +% @low
+}
+
 pub inline fn ProductSum.reduce(self, modulus: Modulus) -> u64 {
   claim result == @value() % modulus
 

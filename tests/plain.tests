@@ -1,4 +1,5 @@
 // Slow and obvious versions to compare the package with. They use none of its code.
+import big { Nat }
 import random
 import u128
 
@@ -15,6 +16,10 @@ pub fn multiply(a: u64, b: u64, prime: u64) -> u64 {
   product.high.div_wide(product.low, prime).1
 }
 
+fn add_product(edit sum: u64, a: u64, b: u64, prime: u64) {
+  sum = add(sum, multiply(a, b, prime), prime)
+}
+
 // After its first terms, a(n) = coefficients[0] a(n-1) + coefficients[1] a(n-2) + ...
 pub data Sequence { first: List<u64>, coefficients: List<u64>, prime: u64 }
 
@@ -24,13 +29,40 @@ pub fn Sequence.terms(self, count: Size) -> List<u64> {
   while terms.size < count {
     var next: u64 = 0
     for back, coefficient in @coefficients {
-      next = add(next, multiply(coefficient, terms[terms.size - 1 - back], @prime), @prime)
+      add_product(edit next, coefficient, terms[terms.size - 1 - back], @prime)
     }
 
     terms.push(next)
   }
 
   terms
+}
+
+// Returns a term that's too far away to step to, by another method than the package's. Every term
+// is a weighted sum of the first few, and its weights are x^index modulo the rule's polynomial.
+pub fn Sequence.distant_term(self, index: Nat) -> u64 {
+  order = @coefficients.size
+  var weights = List.filled_by(order, at => u64(at == 0))
+  for bit in reverse 0..index.bit_length() {
+    shift = Int(index.has_bit(bit))
+    var square = List.filled(2 * order, u64(0))
+    for i, a in weights {
+      for j, b in weights { add_product(edit square[i + j + shift], a, b, @prime) }
+    }
+
+    for at in reverse order..2 * order {
+      weight = square[at]
+      for back, coefficient in @coefficients {
+        add_product(edit square[at - 1 - back], weight, coefficient, @prime)
+      }
+    }
+
+    weights = copy square[..order]
+  }
+
+  var term: u64 = 0
+  for at, weight in weights { add_product(edit term, weight, @first[at], @prime) }
+  term
 }
 
 // Whether any rule of this order gives the terms. Each term after the first few is a linear

@@ -1,0 +1,67 @@
+import big { Nat }
+import random
+import recurrence { Answer }
+import ./plain
+
+fn value_of(answer: Answer) -> u64 {
+  match answer {
+    :confirmed(value, _) | :unconfirmed(value) => value
+  }
+}
+
+fn nat(number: Int) -> Nat { Nat.from_u64(u64(number)) }
+
+test "an answer says how many terms confirmed its rule" {
+  confirmed = recurrence.find([0, 1, 1, 2, 3, 5], 101).term(nat(10))
+  expect confirmed == :confirmed(55, 2) and "{confirmed}" == "55 (confirmed by 2 spare terms)"
+
+  guess = recurrence.find([0, 1, 1, 2], 101).term(nat(10))
+  expect guess == :unconfirmed(55) and "{guess}" == "55 (unconfirmed)"
+}
+
+test "a rule of order 0 gives only zeros" {
+  expect recurrence.find([], 101).term(nat(0)) == :unconfirmed(0)
+  expect recurrence.find([0, 0], 101).term(nat(10).pow(300)) == :confirmed(0, 2)
+}
+
+test "a jump gives back each supplied term, whatever they were" (terms: List<Int>) {
+  prime = each(u64(2), 1_000_000_007, u64.max_value() - 58)
+  rule = recurrence.find(terms, prime)
+  for at, term in terms {
+    expect value_of(rule.term(nat(at))) == i128(term).floor_mod(prime)
+  }
+}
+
+test "a jump gives what stepping gives" (seed: u64) {
+  var rng = random.new(seed)
+  for prime in plain.primes {
+    order = rng.below(20)
+    terms = plain.random_sequence(edit rng, order, prime).terms(300)
+    rule = recurrence.find_unsigned(terms[..2 * order + rng.below(3)], prime)
+    for at in [0, 1, 255, 256, rng.below(300), rng.below(300)] {
+      expect value_of(rule.term(nat(at))) == terms[at]
+    }
+  }
+}
+
+test "a jump gives what stepping gives, at every order that a hundred terms can settle" {
+  prime = each(plain.primes)
+  var rng = random.new(prime)
+  for order in 1..=50 {
+    terms = plain.random_sequence(edit rng, order, prime).terms(200 + rng.below(200))
+    rule = recurrence.find_unsigned(terms[..100], prime)
+    expect value_of(rule.term(nat(terms.size - 1))) == terms.last()
+  }
+}
+
+test "a jump of hundreds of digits agrees with another method" {
+  prime = each(plain.primes)
+  var rng = random.new(prime)
+  for order in [1, 2, 5, 17] {
+    sequence = plain.random_sequence(edit rng, order, prime)
+    rule = recurrence.find_unsigned(sequence.terms(100), prime)
+    for index in [Nat.from_u64(u64.max_value()), nat(1).shl(64), Nat.from_bytes(rng.bytes(125))] {
+      expect value_of(rule.term(index)) == sequence.distant_term(index)
+    }
+  }
+}
