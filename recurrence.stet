@@ -76,6 +76,13 @@ pub fn Rule.term(self, index: Nat) -> Answer {
   @answer(jump.term(@series, index))
 }
 
+// Returns a(0) + a(1) + ... + a(index), in about the time that one term takes.
+pub fn Rule.sum_through(self, index: Nat) -> Answer {
+  claim result.reports(@spare_terms())
+
+  @answer(jump.term(@series.running_sums(), index))
+}
+
 fn Rule.answer(self, value: u64) -> Answer {
   if @is_confirmed() { :confirmed(value, @spare_terms()) } else { :unconfirmed(value) }
 }

@@ -8,3 +8,16 @@ pub data Series { numerator: List<u64>, denominator: List<u64>, prime: Modulus }
   where denominator.size == numerator.size + 1
 
 pub fn Series.order(self) -> Size { @numerator.size }
+
+// Returns the series whose term n is the sum of this one's terms 0 to n. That's this one divided by
+// 1 - x, which needs no division of residues, and so works for every rule.
+pub fn Series.running_sums(self) -> Series {
+  var numerator = copy @numerator, denominator = copy @denominator
+  numerator.push(0)
+  denominator.push(0)
+  for degree, coefficient in @denominator {
+    denominator[degree + 1] = modular.subtract(denominator[degree + 1], coefficient, @prime)
+  }
+
+  Series { numerator, denominator, prime: @prime }
+}

@@ -65,3 +65,33 @@ test "a jump of hundreds of digits agrees with another method" {
     }
   }
 }
+
+test "a sum includes the term at its index, and is as confirmed as its rule" {
+  expect recurrence.find([0, 1, 2, 3, 4], 10_007).sum_through(nat(100)) == :confirmed(5050, 1)
+  expect recurrence.find([0, 1, 2, 3], 10_007).sum_through(nat(100)) == :unconfirmed(5050)
+  expect recurrence.find([7, 7, 7], 10_007).sum_through(nat(0)) == :confirmed(7, 1)
+  expect recurrence.find([], 10_007).sum_through(nat(100)) == :unconfirmed(0)
+}
+
+test "a running sum gives what adding the stepped terms gives" (seed: u64) {
+  var rng = random.new(seed)
+  for prime in plain.primes {
+    order = rng.below(20)
+    terms = plain.random_sequence(edit rng, order, prime).terms(60)
+    rule = recurrence.find_unsigned(terms[..2 * order], prime)
+    var sum: u64 = 0
+    for at, term in terms {
+      sum = plain.add(sum, term, prime)
+      expect value_of(rule.sum_through(nat(at))) == sum
+    }
+  }
+}
+
+test "a distant sum of cubes is the square of a triangular number" {
+  prime = each(plain.primes)
+  cubes = recurrence.find(List.filled_by(100, n => n.pow(3)), prime)
+  index = nat(11).pow(500)
+  exact = index.mul(index.add(nat(1))).shr(1).pow(2)
+  sum = Nat.from_u64(value_of(cubes.sum_through(index)))
+  expect exact.div_rem(Nat.from_u64(prime))?.remainder == sum
+}
