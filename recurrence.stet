@@ -6,7 +6,7 @@
 
 pub module
 
-import big { Nat }
+import big { Integer, Nat }
 import ./arithmetic/modular { Modulus }
 import ./arithmetic/primes
 import ./series/berlekamp_massey
@@ -58,6 +58,17 @@ pub fn find_unsigned(terms: [u64], prime: u64) -> Rule fails NotPrime {
 
   modulus = checked_prime(prime)
   rule_for(terms.map(term => term % modulus), modulus)
+}
+
+// Like `find`, for exact terms of any size.
+pub fn find_big(terms: [Integer], prime: u64) -> Rule fails NotPrime {
+  claim fails == not primes.is_prime(prime)
+  claim if succeeds {
+    result.prime() == prime and result.counts_spare_terms_of(terms.size)
+  }
+
+  modulus = checked_prime(prime)
+  rule_for(terms.map(term => modular.reduce_big(term, modulus)), modulus)
 }
 
 fn checked_prime(modulus: u64) -> Modulus {

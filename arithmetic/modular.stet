@@ -1,4 +1,5 @@
 // Arithmetic modulo a number of one word. A residue is a number that's below the modulus.
+import big { Integer }
 import u128
 
 pub type Modulus = u64 where it >= 2
@@ -39,6 +40,12 @@ pub fn inverse(a: u64, prime: Modulus) -> u64 {
   require 0 < a < prime
 
   power(a, prime - 2, prime)
+}
+
+pub fn reduce_big(number: Integer, modulus: Modulus) -> u64 {
+  var residue: u64 = 0
+  for limb in reverse number.magnitude.limbs { residue = remainder(residue, limb, modulus) }
+  if number.negative { negate(residue, modulus) } else { residue }
 }
 
 // A sum of products that hasn't been reduced yet. It's a double word, with a count of the times

@@ -1,3 +1,4 @@
+import big { Integer, Nat }
 import random
 import recurrence { NotPrime }
 import ./plain { Sequence }
@@ -34,6 +35,15 @@ test "the largest and smallest terms are reduced" {
   expect recurrence.find_unsigned([1, u64.max_value()], largest_prime).coefficients() == [58]
 }
 
+test "exact terms can have any size and sign" {
+  prime = each(plain.primes)
+  ratio = Integer.from_int(-11).pow(99)
+  rule = recurrence.find_big(List.filled_by(10, n => ratio.pow(n)), prime)
+  expected = ratio.div_rem_floor(Nat.from_u64(prime).to_integer())?.remainder
+  expect rule.order() == 1 and rule.spare_terms() == 8
+  expect expected == Nat.from_u64(rule.coefficients()[0]).to_integer()
+}
+
 test "every short sequence modulo a small prime gets its shortest rule" {
   (prime, longest) = each((2, 10), (3, 6), (5, 4))
   for size in 0..=longest {
@@ -67,6 +77,7 @@ test "a modulus that isn't prime is refused" {
   modulus = each(u64(0), 1, 4, 561, 1_000_000_000, u64.max_value())
   expect recurrence.find([1, 1, 1], modulus) fails NotPrime { .. }
   expect recurrence.find_unsigned([], modulus) fails NotPrime { .. }
+  expect recurrence.find_big([], modulus) fails NotPrime { .. }
 }
 
 expect "{NotPrime { modulus: 10 }}" == "the modulus 10 isn't prime"
