@@ -6,6 +6,9 @@ import ../arithmetic/modular { Modulus }
 // settles the first terms. Zeros at the top are kept, so that the sizes give the rule's order.
 pub data Series { numerator: List<u64>, denominator: List<u64>, prime: Modulus }
   where denominator.size == numerator.size + 1
+    and denominator[0] == 1
+    and numerator.all(coefficient => coefficient < prime)
+    and denominator.all(coefficient => coefficient < prime)
 
 pub fn Series.order(self) -> Size { @numerator.size }
 
