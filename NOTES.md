@@ -11,3 +11,8 @@
 4. A running sum is exactly what adding up the stepped terms would give.
 5. A rule with no spare terms is marked as unconfirmed, and so is every answer from it. A term is counted as confirming a rule only if the terms before it predicted it.
 6. I never get an answer for a modulus that isn't prime, and no prime is refused.
+
+## Other rules
+- Terms that are all 0 modulo the prime give the rule a(n) = 0, of order 0, and each of them confirms it. An empty list gives the same rule, unconfirmed.
+- First terms that don't follow the pattern count toward the order, as zeros at the end of the coefficients: 7, 1, 2, 4, 8 gives [2, 0].
+- A printed rule leaves out zero coefficients, and shows one above half the prime as negative.

@@ -1,2 +1,64 @@
 # recurrence
 A Stet package that finds the shortest linear recurrence behind a sequence modulo a prime, and jumps to terms at indexes hundreds of digits long.
+
+Add it to your project with `stet add DIR olympiad/recurrence`, where DIR is this folder.
+
+```stet
+import big { Nat }
+import olympiad/recurrence
+
+fn main() {
+  rule = recurrence.find([0, 1, 1, 2, 3, 5, 8, 13], 1_000_000_007)
+  Console.print("{rule}")
+
+  match rule.term(Nat.from_u64(10).pow(300)) {
+    :confirmed(value, spare_terms) => Console.print("{value}, and {spare_terms} terms agree")
+    :unconfirmed(_) => Console.print("compute more terms")
+  }
+}
+```
+```text
+a(n) = a(n-1) + a(n-2) mod 1000000007 for n >= 2, confirmed by 4 spare terms
+156017169, and 4 terms agree
+```
+
+demo/main.stet solves a whole problem, the domino tilings of a board of 8 by 10^300 squares:
+
+    stet build demo/main.stet -o tmp/demo && tmp/demo
+
+## Calls
+| Call | What it gives |
+|-|-|
+| `find(terms, prime)` | The shortest rule for a list of Ints, which may be negative or unreduced. Any prime below 2^64 will do, and any other modulus fails with `NotPrime`. |
+| `find_unsigned`, `find_big` | The same, for u64s and for `big.Integer`s |
+| `rule.term(index)` | a(index), where the first supplied term is a(0) |
+| `rule.sum_through(index)` | a(0) + a(1) + … + a(index) |
+| `rule.order()`, `rule.coefficients()`, `rule.prime()` | L, [c1, …, cL] and p, where a(n) = c1 a(n-1) + … + cL a(n-L) mod p for n ≥ L |
+| `rule.spare_terms()`, `rule.is_confirmed()` | How many supplied terms confirmed the rule, and whether any did |
+
+An index is a `big.Nat` of any length, and `Nat.parse_decimal` reads one from its digits. A term or a sum comes back as `:confirmed(value, spare_terms)` or `:unconfirmed(value)`, with a value from 0 to p - 1.
+
+It takes 2L terms to settle a rule of order L, and the spare terms are those after them. With none, the rule is a guess, and others as short may fit too. A spare term is evidence and not proof: a random one fits by chance one time in p, so a small prime needs many.
+
+## Speed
+These are for an index of 1,000 digits, on one core of a Xeon with AVX-512 (bench/main.stet).
+
+| Terms and order | Prime | Finding the rule | A term or a sum |
+|-|-|-:|-:|
+| 100 terms, order 50 | 1,000,000,007 | 0.03 ms | 0.9 ms |
+| | 2^64 - 59 | 0.06 ms | 7 ms |
+| 1,000 terms, order 500 | 1,000,000,007 | 1.2 ms | 62 ms |
+| | 2^64 - 59 | 1.5 ms | 430 ms |
+
+Finding a rule (Berlekamp-Massey) takes time in proportion to the terms times the order. A jump (Bostan-Mori) takes the index's digits times the square of the order, and uses vector instructions for an odd prime below 2^31.
+
+## What's proved, and what's tested
+Proved, for calls that return:
+- A rule is unconfirmed exactly when the supplied terms number at most twice its order, and otherwise the rest are counted as its spare terms. Every term and sum carries its rule's mark and count.
+- The word arithmetic is exact: subtracting and multiplying residues, doubling and reducing a sum of products, and adding to one that has overflowed fewer than 2^64 - 1 times.
+
+Only tested, mostly against the plain versions in tests/plain.tests:
+- The rule reproduces every supplied term, and no shorter rule does. That's compared with Gaussian elimination, on every short sequence modulo 2, 3 and 5, and on random ones for primes up to 2^64.
+- A jump or a running sum gives what stepping gives. Indexes of up to 1,000 digits are compared with a second method or with closed forms. The vector code is also tried on the largest products, which would show a sum that wrapped.
+- The spare terms are predicted by the terms before them.
+- Primes are accepted, and other moduli are refused.
