@@ -80,6 +80,8 @@ pub inline fn ProductSum.reduce(self, modulus: Modulus) -> u64 {
   claim result == @value() % modulus
 
   proof leading_words_can_be_reduced(@carries, @high, modulus)
+
+  // The remainder of the top two words then stands in for them in the second division.
   proof leading_words_can_be_reduced(@carries * (1 << 64) + @high, @low, modulus)
 
   var high = @high
@@ -95,17 +97,11 @@ inline fn remainder(high: u64, low: u64, modulus: Modulus) -> u64 {
   require high < modulus
   claim result == (high * (1 << 64) + low) % modulus
 
-  division = high.div_wide(low, modulus)
-  proof division_is_unique(high * (1 << 64) + low, modulus, division.0, division.1)
-  division.1
+  high.div_wide(low, modulus).1
 }
 
 // One step of long division.
 proof fn leading_words_can_be_reduced(leading: Int, word: Int, modulus: Int) {
   require leading >= 0, word >= 0, modulus > 0
   claim (leading % modulus * (1 << 64) + word) % modulus == (leading * (1 << 64) + word) % modulus
-
-  rest = leading % modulus * (1 << 64) + word
-  quotient = leading / modulus * (1 << 64) + rest / modulus
-  division_is_unique(leading * (1 << 64) + word, modulus, quotient, rest % modulus)
 }
