@@ -42,6 +42,33 @@ pub fn inverse(a: u64, prime: Modulus) -> u64 {
   power(a, prime - 2, prime)
 }
 
+// Whether a residue other than 0 has a square root modulo an odd prime, by Euler's criterion.
+pub fn is_square(a: u64, prime: Modulus) -> Bool { power(a, prime / 2, prime) == 1 }
+
+// Returns a square root of a residue that `is_square` accepts, by the Tonelli-Shanks method.
+pub fn square_root(a: u64, prime: Modulus) -> u64 {
+  twos = (prime - 1).trailing_zeros()
+  odd_part = (prime - 1) >> twos
+  var non_square: u64 = 2
+  while is_square(non_square, prime) { non_square += 1 }
+
+  // The root's square is a times the error. Each pass halves the most that the error's order can
+  // be.
+  var root = power(a, odd_part / 2 + 1, prime), error = power(a, odd_part, prime)
+  var unit = power(non_square, odd_part, prime)
+  for order_bits in reverse 1..twos {
+    squared_unit = multiply(unit, unit, prime)
+    if power(error, u64(1) << (order_bits - 1), prime) != 1 {
+      root = multiply(root, unit, prime)
+      error = multiply(error, squared_unit, prime)
+    }
+
+    unit = squared_unit
+  }
+
+  root
+}
+
 pub fn reduce_big(number: Integer, modulus: Modulus) -> u64 {
   var residue: u64 = 0
   for limb in reverse number.magnitude.limbs { residue = remainder(residue, limb, modulus) }

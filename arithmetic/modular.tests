@@ -35,3 +35,13 @@ test "a sum can overflow its double word many times" {
   for _ in 0..1000 { sum.add(largest_prime - 1, largest_prime - 1) }
   expect sum.reduce(largest_prime) == 1000
 }
+
+test "a square has a square root" (number: u64) {
+  prime = each(u64(3), 5, 17, 998_244_353, 1_000_000_007, 0xffff_ffff_0000_0001, largest_prime)
+  residue = number % (prime - 1) + 1
+  square = multiply(residue, residue, prime)
+  expect is_square(square, prime)
+  expect [residue, prime - residue].has(square_root(square, prime))
+}
+
+expect [u64(1), 2, 3, 4, 5, 6].filter(a => is_square(a, 7)) == [1, 2, 4]

@@ -1,0 +1,56 @@
+import ./primes
+
+// Most of these have d = 1, 2, 3 or 5, and the last two have 83 and 97.
+const odd_primes: [u64; 10] = [
+  3,
+  7,
+  10_007,
+  998_244_353,
+  1_000_000_007,
+  (1 << 61) - 1,
+  0xffff_ffff_0000_0001,
+  18_446_744_073_709_551_557,
+  131_486_759,
+  18_446_702_126_965_312_199,
+]
+
+fn expect_reduced(lattice: Lattice, pairs: Pairs, lane: Size, residue: u64) {
+  expect lattice.residue_for(pairs, lane) == residue
+  expect pairs.a.lanes[lane].hypot(pairs.b.lanes[lane] * lattice.stretch) <= lattice.radius()
+}
+
+fn expect_round_trip(numbers: [u64; 8], prime: u64) {
+  lattice = Lattice(prime)
+  pairs = lattice.pairs_for(numbers)
+  for lane, number in numbers { expect_reduced(lattice, pairs, lane, number % prime) }
+}
+
+test "a residue becomes a small pair, and comes back" (numbers: [u64; 8]) {
+  for prime in odd_primes { expect_round_trip(numbers, prime) }
+}
+
+test "every odd prime has a lattice" (start: u64, numbers: [u64; 8]) {
+  var prime = max(start, 3)
+  while not primes.is_prime(prime) { prime -= 1 }
+  expect_round_trip(numbers, prime)
+}
+
+test "the largest pairs are reduced exactly" (a: i32, b: i32) {
+  for prime in odd_primes {
+    lattice = Lattice(prime)
+    most = 1.0.ldexp(reducible_bits) / 2.0.sqrt()
+    pairs = Pairs {
+      a: Row.of((most - F64(a).abs()).floor().copysign(F64(a))),
+      b: Row.of((most / lattice.stretch - F64(b).abs()).floor().copysign(F64(b))),
+    }
+
+    expect_reduced(lattice, lattice.reduce(pairs), 0, lattice.residue_for(pairs, 0))
+  }
+}
+
+test "the root's square is -d, so that pairs multiply as complex numbers do" {
+  prime = each(odd_primes)
+  lattice = Lattice(prime)
+  d = (lattice.stretch * lattice.stretch).round().to_int() else panic("d is small")
+  expect modular.multiply(lattice.root, lattice.root, prime) == prime - u64(d)
+}
