@@ -52,16 +52,16 @@ pub data Base { value: F64, inverse: F64 }
 
 pub fn Base.new(bits: Int) -> Base { Base { value: 1.0.ldexp(bits), inverse: 1.0.ldexp(-bits) } }
 
-// Returns the even lanes of a and b in turn, or their odd lanes.
-pub inline fn zip(a: Row, b: Row, odd: Int) -> Row {
-  Row.by(lane => if lane % 2 == 0 { a.lanes[lane + odd] } else { b.lanes[lane - 1 + odd] })
+// Returns the even lanes of this row and the other in turn, or their odd lanes.
+pub inline fn Row.zip(self, other: Row, odd: Int) -> Row {
+  Row.by(lane => if lane % 2 == 0 { @lanes[lane + odd] } else { other.lanes[lane - 1 + odd] })
 }
 
-// Returns the even pairs of lanes from a and then from b, or their odd pairs.
-pub inline fn deal(a: Row, b: Row, odd: Int) -> Row {
+// Returns the even pairs of lanes from this row and then from the other, or their odd pairs.
+pub inline fn Row.deal(self, other: Row, odd: Int) -> Row {
   Row.by(lane => {
     from = lane % 2 + 2 * odd + lane / 2 % 2 * 4
-    if lane < 4 { a.lanes[from] } else { b.lanes[from] }
+    if lane < 4 { @lanes[from] } else { other.lanes[from] }
   })
 }
 
@@ -103,4 +103,12 @@ pub inline fn ComplexRow.minus(self, a: ComplexRow, b: ComplexRow) -> ComplexRow
 
 pub inline fn ComplexRow.plus_scaled(self, a: ComplexRow, factor: F64) -> ComplexRow {
   ComplexRow { re: @re.plus(a.re, Row.of(factor)), im: @im.plus(a.im, Row.of(factor)) }
+}
+
+pub inline fn ComplexRow.zip(self, other: ComplexRow, odd: Int) -> ComplexRow {
+  ComplexRow { re: @re.zip(other.re, odd), im: @im.zip(other.im, odd) }
+}
+
+pub inline fn ComplexRow.deal(self, other: ComplexRow, odd: Int) -> ComplexRow {
+  ComplexRow { re: @re.deal(other.re, odd), im: @im.deal(other.im, odd) }
 }

@@ -5,12 +5,14 @@
 // odd powers. Keeping the half that's wanted gives a fraction of the same size, and half the index.
 import big { Nat }
 import ../arithmetic/rows { SmallModulus }
+import ./long_jump
 import ./scalar_jump
 import ./series { Series }
 import ./vector_jump
 
 pub fn term(series: Series, index: Nat) -> u64 {
   if series.order() == 0 { return 0 }
+  if series.order() >= 56 and series.prime > 2 { return long_jump.term(series, index) }
   if SmallModulus.of(series.prime) is some(prime) { return vector_jump.term(series, index, prime) }
 
   scalar_jump.term(series, index)
