@@ -76,6 +76,17 @@ pub inline fn ComplexRow.of(value: Complex) -> ComplexRow {
 
 pub inline fn ComplexRow.zero() -> ComplexRow { ComplexRow.of(Complex { re: 0.0, im: 0.0 }) }
 
+// These copy a row between memory and registers. A plain assignment is a copy from memory to
+// memory, which would keep a local array of rows on the stack.
+pub inline fn ComplexRow.loaded(self) -> ComplexRow {
+  ComplexRow { re: Row.by(lane => @re.lanes[lane]), im: Row.by(lane => @im.lanes[lane]) }
+}
+
+pub inline fn ComplexRow.store(edit self, value: ComplexRow) {
+  for lane in 0..lanes { @re.lanes[lane] = value.re.lanes[lane] }
+  for lane in 0..lanes { @im.lanes[lane] = value.im.lanes[lane] }
+}
+
 pub inline fn ComplexRow.times(self, other: ComplexRow) -> ComplexRow {
   ComplexRow { re: (@re * other.re).minus(@im, other.im), im: (@re * other.im).plus(@im, other.re) }
 }

@@ -80,8 +80,8 @@ pub simd fn Blocks.halve(edit self, number: Size, parity: Size, edit block: [Com
     split_to_leaves(edit rows, @roots, top)
     for leaf in 0..leaf_count {
       node = top * leaf_count + leaf
-      @leaves[leaf * @digits + digit] =
-        transposed_leaf(rows[leaf * leaf_rows..][..leaf_rows], @roots, node, parity)
+      edit transposed = @leaves[leaf * @digits + digit]
+      transpose_leaf(rows[leaf * leaf_rows..][..leaf_rows], @roots, node, parity, edit transposed)
     }
   }
 
@@ -95,7 +95,8 @@ pub simd fn Blocks.halve(edit self, number: Size, parity: Size, edit block: [Com
         leaf_product(digits, place, @roots, top * leaf_count + leaf)
       }
 
-      rows[4 * leaf..][..4].copy_from(product)
+      edit out = rows[4 * leaf..][..4]
+      for i in 0..4 { out[i].store(product[i]) }
     }
 
     merge_from_leaves(edit rows, @roots, top)
@@ -123,9 +124,9 @@ inline fn split_pass<levels>(edit rows: [ComplexRow], roots: [Complex], top: Siz
     factors = factors_at<levels>(roots, (top << level) + part)
     for start in (part * gap) << levels..((part * gap) << levels) + gap {
       var group = [ComplexRow.zero(); 1 << levels]
-      for i in 0..1 << levels { group[i] = rows[start + i * gap] }
-      split<levels>(edit group, factors)
-      for i in 0..1 << levels { rows[start + i * gap] = group[i] }
+      for i in 0..1 << levels { group[i] = rows[start + i * gap].loaded() }
+      group = split<levels>(group, factors)
+      for i in 0..1 << levels { rows[start + i * gap].store(group[i]) }
     }
   }
 }
@@ -136,9 +137,9 @@ inline fn merge_pass<levels>(edit rows: [ComplexRow], roots: [Complex], top: Siz
     factors = factors_at<levels>(roots, (top << level) + part)
     for start in (part * gap) << levels..((part * gap) << levels) + gap {
       var group = [ComplexRow.zero(); 1 << levels]
-      for i in 0..1 << levels { group[i] = rows[start + i * gap] }
-      merge<levels>(edit group, factors)
-      for i in 0..1 << levels { rows[start + i * gap] = group[i] }
+      for i in 0..1 << levels { group[i] = rows[start + i * gap].loaded() }
+      group = merge<levels>(group, factors)
+      for i in 0..1 << levels { rows[start + i * gap].store(group[i]) }
     }
   }
 }
@@ -157,7 +158,10 @@ inline fn factors_at<levels>(roots: [Complex], node: Size) -> [ComplexRow; 1 << 
   factors
 }
 
-inline fn split<levels>(edit group: [ComplexRow; 1 << levels], factors: [ComplexRow; 1 << levels]) {
+inline fn split<levels>(
+  take group: [ComplexRow; 1 << levels],
+  factors: [ComplexRow; 1 << levels],
+) -> [ComplexRow; 1 << levels] {
   for level in 0..levels {
     gap = 1 << (levels - 1 - level)
     for pair in 0..1 << (levels - 1) {
@@ -167,10 +171,15 @@ inline fn split<levels>(edit group: [ComplexRow; 1 << levels], factors: [Complex
       group[low] = sum
     }
   }
+
+  group
 }
 
 // Undoes `split`, apart from doubling at each level.
-inline fn merge<levels>(edit group: [ComplexRow; 1 << levels], factors: [ComplexRow; 1 << levels]) {
+inline fn merge<levels>(
+  take group: [ComplexRow; 1 << levels],
+  factors: [ComplexRow; 1 << levels],
+) -> [ComplexRow; 1 << levels] {
   for level in reverse 0..levels {
     gap = 1 << (levels - 1 - level)
     for pair in 0..1 << (levels - 1) {
@@ -180,27 +189,36 @@ inline fn merge<levels>(edit group: [ComplexRow; 1 << levels], factors: [Complex
       group[low + gap] = difference.over(factors[(1 << level) + pair / gap])
     }
   }
+
+  group
 }
 
 // Splits a leaf into single rows, and returns P's Cubic and then Q's. For an odd parity P is
 // divided by x, so that it's always the even powers that are kept.
-inline fn transposed_leaf(rows: [ComplexRow], roots: [Complex], node: Size, parity: Size) -> Leaf {
+inline fn transpose_leaf(
+  rows: [ComplexRow],
+  roots: [Complex],
+  node: Size,
+  parity: Size,
+  edit out: Leaf,
+) {
   require rows.size == leaf_rows
 
   var leaf = [ComplexRow.zero(); leaf_rows]
-  for i in 0..leaf_rows { leaf[i] = rows[i] }
-  split<3>(edit leaf, factors_at<3>(roots, node))
+  for i in 0..leaf_rows { leaf[i] = rows[i].loaded() }
+  leaf = split<3>(leaf, factors_at<3>(roots, node))
 
   var zipped = [ComplexRow.zero(); leaf_rows], dealt = [ComplexRow.zero(); leaf_rows]
   for i in 0..leaf_rows { zipped[i] = leaf[i & 6].zip(leaf[i | 1], i % 2) }
   for i in 0..leaf_rows { dealt[i] = zipped[i & 5].deal(zipped[i | 2], i / 2 % 2) }
   for i in 0..leaf_rows { leaf[i] = dealt[i & 3].deal(dealt[i | 4], i / 4) }
-  if parity == 1 {
-    lowest = leaf[0].over(row_moduli(pair_roots(roots, node)))
-    (leaf[0], leaf[1], leaf[2], leaf[3]) = (leaf[1], leaf[2], leaf[3], lowest)
+  for i in 4..leaf_rows { out[i].store(leaf[i]) }
+  if parity == 0 {
+    for i in 0..4 { out[i].store(leaf[i]) }
+  } else {
+    for i in 0..3 { out[i].store(leaf[i + 1]) }
+    out[3].store(leaf[0].over(row_moduli(pair_roots(roots, node))))
   }
-
-  leaf
 }
 
 // Returns the four rows of one place of a leaf's product.
@@ -230,7 +248,7 @@ inline fn leaf_product(
 
   var rows = [ComplexRow.zero(); 4]
   for i in 0..4 { rows[i] = numerator[i % 2].deal(denominator[i % 2], i / 2) }
-  merge<2>(edit rows, factors_at<2>(roots, node))
+  rows = merge<2>(rows, factors_at<2>(roots, node))
   rows
 }
 
@@ -274,6 +292,6 @@ inline fn EvenPowers.untransposed(self, w: ComplexRow, root: ComplexRow) -> [Com
   constant = @low[0].plus(@high[0], w)
   linear = @low[1].plus(@high[1], w)
   var pair = [constant.zip(linear, 0), constant.zip(linear, 1)]
-  merge<1>(edit pair, [root; 2])
+  pair = merge<1>(pair, [root; 2])
   [pair[0].deal(pair[1], 0), pair[0].deal(pair[1], 1)]
 }
