@@ -39,6 +39,11 @@ pub inline fn Row.scaled_to_whole(self, factor: F64) -> Row {
   Row.of(rounder).plus(self, Row.of(factor)) - Row.of(rounder)
 }
 
+// Returns the nearest multiples of a power of two, which have to be below 2^51 times it.
+pub inline fn Row.rounded_to(self, unit: F64) -> Row {
+  self + Row.of(rounder * unit) - Row.of(rounder * unit)
+}
+
 // Removes the low digit of each whole number, and returns it. A digit is from -base/2 to base/2.
 pub inline fn Row.take_digit(edit self, base: Base) -> Row {
   rest = @scaled_to_whole(base.inverse)
@@ -63,6 +68,24 @@ pub inline fn Row.deal(self, other: Row, odd: Int) -> Row {
     from = lane % 2 + 2 * odd + lane / 2 % 2 * 4
     if lane < 4 { @lanes[from] } else { other.lanes[from] }
   })
+}
+
+// Returns the even lanes of this row and then of the other, or their odd lanes.
+pub inline fn Row.alternate(self, other: Row, odd: Int) -> Row {
+  Row.by(lane => if lane < 4 { @lanes[2 * lane + odd] } else { other.lanes[2 * lane - 8 + odd] })
+}
+
+pub inline fn Row.alternate_reversed(self, other: Row, odd: Int) -> Row {
+  Row.by(lane => if lane < 4 {
+    other.lanes[6 - 2 * lane + odd]
+  } else {
+    @lanes[14 - 2 * lane + odd]
+  })
+}
+
+// Moves each lane up by one, and brings in the last lane of the row below.
+pub inline fn Row.shifted_up(self, below: Row) -> Row {
+  Row.by(lane => if lane == 0 { below.lanes[7] } else { @lanes[lane - 1] })
 }
 
 pub data Complex { re: F64, im: F64 }

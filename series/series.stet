@@ -12,6 +12,17 @@ pub data Series { numerator: List<u64>, denominator: List<u64>, prime: Modulus }
 
 pub fn Series.order(self) -> Size { @numerator.size }
 
+// Returns the numerator's coefficients from 8 * number on, with zeros after its end.
+pub fn Series.numerator_row(self, number: Size) -> [u64; 8] { row_of(@numerator, number) }
+
+pub fn Series.denominator_row(self, number: Size) -> [u64; 8] { row_of(@denominator, number) }
+
+fn row_of(polynomial: [u64], number: Size) -> [u64; 8] {
+  var row = [u64(0); 8]
+  for at in 8 * number..min(8 * number + 8, polynomial.size) { row[at % 8] = polynomial[at] }
+  row
+}
+
 // Returns the series whose term n is the sum of this one's terms 0 to n. That's this one divided by
 // 1 - x, which needs no division of residues, and so works for every rule.
 pub fn Series.running_sums(self) -> Series {

@@ -1,0 +1,111 @@
+// The two products of a step of the jump, for short polynomials of whole numbers, as exact sums.
+//
+// A polynomial has `pairs` pairs of coefficients. A vector of sums is for four consecutive results,
+// with a lane for each one's even products and a lane for its odd ones. A pair from one polynomial
+// is repeated across a row, and multiplied by a window of four pairs from the other. That wastes
+// fewer lanes at the polynomials' ends than eight results in a vector would. Every loop is
+// unrolled.
+import ./vectors { Row, lanes }
+
+// A Fourier transform is about as fast beyond this, and some sums would no longer be exact.
+pub const most_pairs = 28
+
+// A polynomial with a row of zeros at each end, so that a window can reach past its coefficients.
+pub type Padded<pairs> { values: [F64; ((pairs + 3) / 4 + 2) * lanes] }
+
+pub inline fn Padded.zero() -> Padded<pairs> {
+  Padded { values: [0.0; ((pairs + 3) / 4 + 2) * lanes] }
+}
+
+pub inline fn Padded.set(edit self, number: Size, row: Row) {
+  for lane in 0..lanes { @values[(number + 1) * lanes + lane] = row.lanes[lane] }
+}
+
+// Returns the last coefficient of the last row, which is the constant if they're in reverse order.
+pub inline fn Padded.last(self) -> i128 {
+  @values[@values.size - lanes - 1].to_int() else panic("a coefficient is below 2^53")
+}
+
+// Returns eight coefficients, starting with the pair at `first`.
+inline fn Padded.window(self, first: Int) -> Row {
+  Row.by(lane => @values[lanes + 2 * first + lane])
+}
+
+inline fn Padded.repeated_pair(self, at: Int) -> Row {
+  Row.by(lane => @values[lanes + at + lane % 2])
+}
+
+// Returns the coefficients of P(x) Q(-x) that have this parity. P is in reverse order, as the
+// result is.
+pub inline fn numerator<pairs>(
+  p: Padded<pairs>,
+  q: Padded<pairs>,
+  parity: Size,
+) -> [Row; (pairs + 3) / 4] {
+  require parity <= 1
+
+  rows = (pairs + 3) / 4
+  var sums = [Row.of(0.0); (pairs + 3) / 4 * 2]
+  for phase in 0..4 {
+    for group in 0..rows {
+      j = 4 * group + phase
+      if j < pairs {
+        factors = p.repeated_pair(rows * lanes - 1 - 2 * j - parity)
+        for k in 0..(pairs + 1) / 2 {
+          if -4 < 4 * k - j < pairs { sums[k] = sums[k].plus(q.window(4 * k - j), factors) }
+        }
+      }
+    }
+  }
+
+  var result = [Row.of(0.0); (pairs + 3) / 4]
+  for row in 0..rows {
+    (low, high) = (sums[2 * row], sums[2 * row + 1])
+    result[rows - 1 - row] = low.alternate_reversed(high, 0) - low.alternate_reversed(high, 1)
+  }
+
+  result
+}
+
+// Returns the even coefficients of Q(x) Q(-x). Each product of two different coefficients occurs
+// twice, so only those whose first factor is the lower one are worked out. That's taken from `q`,
+// and the other from `part`, which may be Q itself or one of several parts that add up to it.
+pub inline fn denominator<pairs>(q: Padded<pairs>, part: Padded<pairs>) -> [Row; (pairs + 3) / 4] {
+  rows = (pairs + 3) / 4
+  var sums = [Row.of(0.0); (pairs + 3) / 4 * 2]
+  for phase in 0..4 {
+    for group in 0..rows {
+      j = 4 * group + phase
+      if j < pairs {
+        factors = q.repeated_pair(2 * j)
+        for k in 0..(pairs + 1) / 2 {
+          if j / 2 <= k and 4 * k - j < pairs {
+            weighted = if k > j / 2 { factors } else { factors * diagonal_weights(j % 2) }
+            sums[k] = sums[k].plus(part.window(4 * k - j), weighted)
+          }
+        }
+      }
+    }
+  }
+
+  // The odd coefficients of two pairs have a product that belongs one place higher.
+  var result = [Row.of(0.0); (pairs + 3) / 4], odd_below = Row.of(0.0)
+  for row in 0..rows {
+    (low, high) = (sums[2 * row], sums[2 * row + 1])
+    odd = low.alternate(high, 1)
+    half = low.alternate(high, 0) - odd.shifted_up(odd_below)
+    (result[row], odd_below) = (half + half, odd)
+  }
+
+  result
+}
+
+// In the window that has a pair's own square, that counts for half, and the pairs below it for
+// nothing.
+inline fn diagonal_weights(odd: Int) -> Row {
+  if odd == 0 {
+    Row { lanes: [0.5, 0.5, 1.0, 1.0, 1.0, 1.0, 1.0, 1.0] }
+  } else {
+    Row { lanes: [0.0, 0.0, 0.0, 0.0, 0.5, 0.5, 1.0, 1.0] }
+  }
+}

@@ -1,0 +1,58 @@
+// The jump that jump.stet describes, for a short rule modulo a prime below 2^32.
+//
+// A residue is a float from about -p/2 to p/2. Each of Q's is split into its low 16 bits and the
+// rest, so that a sum of products accumulates exactly in two floats, and is reduced only once. A
+// sum has at most 56 products, each of at most 2^31 times 2^15, so it stays below 2^52.
+import big { Nat }
+import ../arithmetic/halving { Padded, most_pairs }
+import ../arithmetic/vectors { Row, lanes }
+import ./series { Series }
+
+type Denominator<pairs> { whole: Padded<pairs>, low: Padded<pairs>, high: Padded<pairs> }
+
+pub simd fn term<pairs>(series: Series, index: Nat) -> u64 {
+  require series.order() < 2 * pairs <= 2 * most_pairs, series.prime < 1 << 32
+
+  rows = (pairs + 3) / 4
+  prime = F64(series.prime)
+  zero = Padded<pairs>.zero()
+  var p = Padded<pairs>.zero()
+
+  // The next Q is stored well before it's read, since a load that spans two recent stores stalls.
+  var q = [Denominator<pairs> { whole: zero, low: zero, high: zero }; 2]
+  for row in 0..rows {
+    top = series.numerator_row(rows - 1 - row)
+    bottom = series.denominator_row(row)
+    p.set(row, reduce(Row.by(lane => F64(top[lanes - 1 - lane])), Row.of(0.0), prime))
+    q[0].set(row, reduce(Row.by(lane => F64(bottom[lane])), Row.of(0.0), prime))
+  }
+
+  for bit in 0..index.bit_length() {
+    now = bit % 2
+    bottom_high = halving.denominator(q[now].whole, q[now].high)
+    bottom_low = halving.denominator(q[now].whole, q[now].low)
+    for row in 0..rows {
+      q[1 - now].set(row, reduce(bottom_high[row], bottom_low[row], prime))
+    }
+
+    parity = Int(index.has_bit(bit))
+    top_high = halving.numerator(p, q[now].high, parity)
+    top_low = halving.numerator(p, q[now].low, parity)
+    for row in 0..rows { p.set(row, reduce(top_high[row], top_low[row], prime)) }
+  }
+
+  // The index is now 0, and the denominator's constant is still 1.
+  u64(p.last().floor_mod(series.prime))
+}
+
+// The quotient is only an estimate, but its multiple of the prime is subtracted exactly.
+inline fn reduce(high: Row, low: Row, prime: F64) -> Row {
+  high.minus((high + low).scaled_to_whole(1.0 / prime), Row.of(prime)) + low
+}
+
+inline fn Denominator.set(edit self, row: Size, residues: Row) {
+  rounded = residues.rounded_to(65_536.0)
+  @whole.set(row, residues)
+  @high.set(row, rounded)
+  @low.set(row, residues - rounded)
+}
