@@ -11,19 +11,22 @@ import ./vectors { Row, lanes }
 pub const most_pairs = 28
 
 // A polynomial with a row of zeros at each end, so that a window can reach past its coefficients.
-pub type Padded<pairs> { values: [F64; ((pairs + 3) / 4 + 2) * lanes] }
+pub type Padded { values: [F64; 2 * most_pairs + 2 * lanes] = [0.0; 2 * most_pairs + 2 * lanes] }
 
-pub inline fn Padded.zero() -> Padded<pairs> {
-  Padded { values: [0.0; ((pairs + 3) / 4 + 2) * lanes] }
-}
+pub inline fn Padded.zero() -> Padded { Padded {} }
 
 pub inline fn Padded.set(edit self, number: Size, row: Row) {
   for lane in 0..lanes { @values[(number + 1) * lanes + lane] = row.lanes[lane] }
 }
 
-// Returns the last coefficient of the last row, which is the constant if they're in reverse order.
-pub inline fn Padded.last(self) -> i128 {
-  @values[@values.size - lanes - 1].to_int() else panic("a coefficient is below 2^53")
+pub inline fn Padded.set_all<count>(edit self, rows: [Row; count]) {
+  for number in 0..count { @set(number, rows[number]) }
+}
+
+pub inline fn Padded.row(self, number: Size) -> Row { @window(4 * number) }
+
+pub inline fn Padded.coefficient(self, at: Size) -> i128 {
+  @values[lanes + at].to_int() else panic("a coefficient is below 2^53")
 }
 
 // Returns eight coefficients, starting with the pair at `first`.
@@ -31,26 +34,21 @@ inline fn Padded.window(self, first: Int) -> Row {
   Row.by(lane => @values[lanes + 2 * first + lane])
 }
 
-inline fn Padded.repeated_pair(self, at: Int) -> Row {
-  Row.by(lane => @values[lanes + at + lane % 2])
-}
+inline fn repeated_pair(values: [F64], at: Size) -> Row { Row.by(lane => values[at + lane % 2]) }
 
 // Returns the coefficients of P(x) Q(-x) that have this parity. P is in reverse order, as the
 // result is.
-pub inline fn numerator<pairs>(
-  p: Padded<pairs>,
-  q: Padded<pairs>,
-  parity: Size,
-) -> [Row; (pairs + 3) / 4] {
+pub inline fn numerator<pairs>(p: Padded, q: Padded, parity: Size) -> [Row; (pairs + 3) / 4] {
   require parity <= 1
 
   rows = (pairs + 3) / 4
+  shifted = p.values[lanes - parity..]
   var sums = [Row.of(0.0); (pairs + 3) / 4 * 2]
   for phase in 0..4 {
     for group in 0..rows {
       j = 4 * group + phase
       if j < pairs {
-        factors = p.repeated_pair(rows * lanes - 1 - 2 * j - parity)
+        factors = repeated_pair(shifted, rows * lanes - 1 - 2 * j)
         for k in 0..(pairs + 1) / 2 {
           if -4 < 4 * k - j < pairs { sums[k] = sums[k].plus(q.window(4 * k - j), factors) }
         }
@@ -70,14 +68,14 @@ pub inline fn numerator<pairs>(
 // Returns the even coefficients of Q(x) Q(-x). Each product of two different coefficients occurs
 // twice, so only those whose first factor is the lower one are worked out. That's taken from `q`,
 // and the other from `part`, which may be Q itself or one of several parts that add up to it.
-pub inline fn denominator<pairs>(q: Padded<pairs>, part: Padded<pairs>) -> [Row; (pairs + 3) / 4] {
+pub inline fn denominator<pairs>(q: Padded, part: Padded) -> [Row; (pairs + 3) / 4] {
   rows = (pairs + 3) / 4
   var sums = [Row.of(0.0); (pairs + 3) / 4 * 2]
   for phase in 0..4 {
     for group in 0..rows {
       j = 4 * group + phase
       if j < pairs {
-        factors = q.repeated_pair(2 * j)
+        factors = repeated_pair(q.values, lanes + 2 * j)
         for k in 0..(pairs + 1) / 2 {
           if j / 2 <= k and 4 * k - j < pairs {
             weighted = if k > j / 2 { factors } else { factors * diagonal_weights(j % 2) }

@@ -9,6 +9,7 @@ import ./long_jump
 import ./narrow_jump
 import ./scalar_jump
 import ./series { Series }
+import ./wide_jump
 
 pub fn term(series: Series, index: Nat) -> u64 {
   if series.order() == 0 { return 0 }
@@ -27,6 +28,6 @@ fn short_term<pairs>(series: Series, index: Nat) -> u64 {
   if series.prime < 1 << 32 {
     narrow_jump.term<pairs>(series, index)
   } else {
-    scalar_jump.term(series, index)
+    wide_jump.term<pairs>(series, index)
   }
 }

@@ -1,8 +1,22 @@
 import random
 
-const primes: [u64; 9] = [
-  2, 3, 65_537, 998_244_353, 1_000_000_007, 1_073_741_827, 1_431_655_777, 2_147_483_647,
+// Those from 2^32 up have digits of 11, 14, 16, 20 and 21 bits.
+const primes: List<u64> = [
+  2,
+  3,
+  65_537,
+  998_244_353,
+  1_000_000_007,
+  1_073_741_827,
+  1_431_655_777,
+  2_147_483_647,
   4_294_967_291,
+  4_294_967_311,
+  8_796_093_022_151,
+  140_737_488_355_333,
+  (1 << 61) - 1,
+  2_305_843_009_213_693_967,
+  18_446_744_073_709_551_557,
 ]
 
 fn expect_same_as_scalar(series: Series, index: u64) {
@@ -20,10 +34,20 @@ test "it agrees with the scalar jump" (seed: u64, index: u64) {
   }
 }
 
+// Returns a residue near half the prime, whose lower digits are just under half their base.
+fn with_largest_digits(prime: u64) -> u64 {
+  if prime < 1 << 32 {
+    return ((prime / 2).saturating_sub(1 << 15) | 0x7fff) % prime
+  }
+
+  base = u64(1) << (prime.bit_width() - 1).ceil_div(3)
+  (prime / 2 / (base * base) - 1) * base * base + (base / 2 - 1) * (base + 1)
+}
+
 // Random products mostly cancel, so they would hide a sum that's too large to be exact.
 test "no sum is rounded when every product is as large as it can be" {
   prime = each(primes)
-  large = each(prime - 1, prime / 2, (prime / 2).saturating_sub(1 << 15) | 0x7fff) % prime
+  large = each(prime - 1, prime / 2, with_largest_digits(prime))
   odd_coefficient = each(0, (prime - large) % prime)
   for order in 1..=130 {
     var denominator = List.filled(order + 1, large)

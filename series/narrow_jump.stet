@@ -4,45 +4,50 @@
 // rest, so that a sum of products accumulates exactly in two floats, and is reduced only once. A
 // sum has at most 56 products, each of at most 2^31 times 2^15, so it stays below 2^52.
 import big { Nat }
+import hint
 import ../arithmetic/halving { Padded, most_pairs }
 import ../arithmetic/vectors { Row, lanes }
 import ./series { Series }
 
-type Denominator<pairs> { whole: Padded<pairs>, low: Padded<pairs>, high: Padded<pairs> }
+type Denominator { whole: Padded, low: Padded, high: Padded }
 
 pub simd fn term<pairs>(series: Series, index: Nat) -> u64 {
   require series.order() < 2 * pairs <= 2 * most_pairs, series.prime < 1 << 32
 
   rows = (pairs + 3) / 4
   prime = F64(series.prime)
-  zero = Padded<pairs>.zero()
-  var p = Padded<pairs>.zero()
+  zero = Padded.zero()
+  var p = Padded.zero()
 
   // The next Q is stored well before it's read, since a load that spans two recent stores stalls.
-  var q = [Denominator<pairs> { whole: zero, low: zero, high: zero }; 2]
-  for row in 0..rows {
-    top = series.numerator_row(rows - 1 - row)
-    bottom = series.denominator_row(row)
-    p.set(row, reduce(Row.by(lane => F64(top[lanes - 1 - lane])), Row.of(0.0), prime))
-    q[0].set(row, reduce(Row.by(lane => F64(bottom[lane])), Row.of(0.0), prime))
-  }
-
+  var q = [Denominator { whole: zero, low: zero, high: zero }; 2]
+  load(series, rows, edit p, edit q[0])
   for bit in 0..index.bit_length() {
     now = bit % 2
-    bottom_high = halving.denominator(q[now].whole, q[now].high)
-    bottom_low = halving.denominator(q[now].whole, q[now].low)
+    bottom_high = halving.denominator<pairs>(q[now].whole, q[now].high)
+    bottom_low = halving.denominator<pairs>(q[now].whole, q[now].low)
     for row in 0..rows {
       q[1 - now].set(row, reduce(bottom_high[row], bottom_low[row], prime))
     }
 
     parity = Int(index.has_bit(bit))
-    top_high = halving.numerator(p, q[now].high, parity)
-    top_low = halving.numerator(p, q[now].low, parity)
+    top_high = halving.numerator<pairs>(p, q[now].high, parity)
+    top_low = halving.numerator<pairs>(p, q[now].low, parity)
     for row in 0..rows { p.set(row, reduce(top_high[row], top_low[row], prime)) }
   }
 
   // The index is now 0, and the denominator's constant is still 1.
-  u64(p.last().floor_mod(series.prime))
+  u64(p.coefficient(rows * lanes - 1).floor_mod(series.prime))
+}
+
+simd fn load(series: Series, rows: Size, edit p: Padded, edit q: Denominator) {
+  hint.no_inline()
+  for row in 0..rows {
+    top = series.numerator_row(rows - 1 - row)
+    bottom = series.denominator_row(row)
+    p.set(row, reduce(Row.by(lane => F64(top[lanes - 1 - lane])), Row.of(0.0), F64(series.prime)))
+    q.set(row, reduce(Row.by(lane => F64(bottom[lane])), Row.of(0.0), F64(series.prime)))
+  }
 }
 
 // The quotient is only an estimate, but its multiple of the prime is subtracted exactly.
