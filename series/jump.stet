@@ -5,16 +5,16 @@
 // odd powers. Keeping the half that's wanted gives a fraction of the same size, and half the index.
 import big { Nat }
 import ../arithmetic/halving { most_pairs }
+import ./binary_jump
 import ./long_jump
 import ./narrow_jump
-import ./scalar_jump
 import ./series { Series }
 import ./wide_jump
 
 pub fn term(series: Series, index: Nat) -> u64 {
   if series.order() == 0 { return 0 }
+  if series.prime == 2 { return binary_jump.term(series, index) }
   if series.order() < 2 * most_pairs { return short_term<most_pairs>(series, index) }
-  if series.prime == 2 { return scalar_jump.term(series, index) }
 
   long_jump.term(series, index)
 }

@@ -1,4 +1,5 @@
 import random
+import ./scalar_jump
 
 // Those from 2^32 up have digits of 11, 14, 16, 20 and 21 bits.
 const primes: List<u64> = [
@@ -58,4 +59,12 @@ test "no sum is rounded when every product is as large as it can be" {
     expect_same_as_scalar(series, 1000)
     expect_same_as_scalar(series, 1001)
   }
+}
+
+test "modulo 2, it agrees at each end of a piece and of a vector" {
+  order = each(15, 16, 17, 255, 256, 257, 497, 512, 513, 1100)
+  var rng = random.new(u64(order))
+  numerator = List.filled_by(order, _ => rng.next() % 2)
+  denominator = List.filled_by(order + 1, at => if at % order == 0 { 1 } else { rng.next() % 2 })
+  expect_same_as_scalar(Series { numerator, denominator, prime: 2 }, 0xa6f3)
 }

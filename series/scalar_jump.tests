@@ -1,4 +1,4 @@
-// The jump that jump.stet describes, a coefficient at a time, for any prime.
+// The jump that jump.stet describes, a coefficient at a time, to compare the fast ones with.
 import big { Nat }
 import ../arithmetic/polynomials
 import ./series { Series }
