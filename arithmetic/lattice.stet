@@ -3,8 +3,9 @@
 // If s^2 = -d modulo the prime, then a + b s multiplies just as a + b sqrt(-d) does. Every residue
 // is a + b s for some a and b of about the prime's square root. So a complex Fourier transform can
 // multiply polynomials of residues, with numbers that have only half as many bits.
+import hint
 import ./modular { Modulus }
-import ./vectors { Row }
+import ./vectors { ComplexRow, Row }
 
 // The pairs (a, b) that stand for 0 form a lattice. Subtracting a nearby one reduces a pair.
 pub type Lattice {
@@ -19,7 +20,8 @@ type Pair { a: F64, b: F64 }
 
 // A row of pairs of whole numbers.
 pub data Pairs { a: Row, b: Row }
-pub Pairs is vector
+
+pub fn Pairs.zero() -> Pairs { Pairs { a: Row.of(0.0), b: Row.of(0.0) } }
 
 pub fn Lattice.new(prime: Modulus) -> Lattice {
   require prime % 2 == 1
@@ -79,8 +81,27 @@ pub inline fn Lattice.reduce(self, pairs: Pairs) -> Pairs {
   }
 }
 
-pub inline fn Lattice.pairs_for(self, residues: [u64; vectors.lanes]) -> Pairs {
-  var pairs = Pairs { a: Row.of(0.0), b: Row.of(0.0) }
+pub inline fn Lattice.complex(self, pairs: Pairs) -> ComplexRow {
+  ComplexRow { re: pairs.a, im: pairs.b * @stretch }.loaded()
+}
+
+// Multiplies the pairs by `carry`, adds the pairs that are nearest to sums * scale, and reduces.
+pub inline fn Lattice.accumulate(
+  self,
+  edit pairs: Pairs,
+  carry: F64,
+  sums: ComplexRow,
+  scale: F64,
+) {
+  pairs = @reduce(Pairs {
+    a: sums.re.scaled_to_whole(scale).plus(pairs.a, Row.of(carry)),
+    b: sums.im.scaled_to_whole(scale / @stretch).plus(pairs.b, Row.of(carry)),
+  })
+}
+
+pub simd fn Lattice.pairs_for(self, residues: [u64; vectors.lanes]) -> Pairs {
+  hint.no_inline()
+  var pairs = Pairs.zero()
   for byte in reverse 0..8 {
     digits = Row.by(lane => F64(u8.wrap(residues[lane] >> (8 * byte))))
     pairs = @reduce(Pairs { a: pairs.a * 256.0 + digits, b: pairs.b * 256.0 })

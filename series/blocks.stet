@@ -65,12 +65,19 @@ pub fn root_of_unity(angle: Int, full_turn: Size) -> Complex {
   }
 }
 
+// Halves each block. They start `stride` rows apart.
+pub simd fn Blocks.halve_all(edit self, parity: Size, edit values: [ComplexRow], stride: Size) {
+  for number in 0..@count {
+    @halve(number, parity, edit values[number * stride..][..@digits * @rows])
+  }
+}
+
 // Replaces P and Q with the half of P(x) Q(-x) that has this parity, and the even half of
 // Q(x) Q(-x), both multiplied by the number of rows.
 //
 // The coefficients are split into digits, and `block` has the rows for each digit in turn. It's
 // left with half as many rows for each of the product's 2 digits - 1 places.
-pub simd fn Blocks.halve(edit self, number: Size, parity: Size, edit block: [ComplexRow]) {
+inline fn Blocks.halve(edit self, number: Size, parity: Size, edit block: [ComplexRow]) {
   require block.size == @digits * @rows
 
   top = @count + number
@@ -240,9 +247,7 @@ inline fn leaf_product(
   var bottom = EvenPowers.zero()
   for i in lowest..(place + 1) / 2 { bottom.add(cubic(digits[i], 1), cubic(digits[place - i], 1)) }
   if 2 * lowest < place { bottom.double() }
-  if place % 2 == 0 {
-    bottom.add(cubic(digits[place / 2], 1), cubic(digits[place / 2], 1))
-  }
+  if place % 2 == 0 { bottom.add_square(cubic(digits[place / 2], 1)) }
 
   denominator = bottom.untransposed(w, root)
 
@@ -279,6 +284,13 @@ inline fn EvenPowers.add(edit self, a: Cubic, b: Cubic) {
   @low[1] = @low[1].plus(a[0], b[2]).minus(a[1], b[1]).plus(a[2], b[0])
   @high[0] = @high[0].minus(a[1], b[3]).plus(a[2], b[2]).minus(a[3], b[1])
   @high[1] = @high[1].minus(a[3], b[3])
+}
+
+inline fn EvenPowers.add_square(edit self, a: Cubic) {
+  @low[0] = @low[0].plus(a[0], a[0])
+  @low[1] = @low[1].plus(a[0] + a[0], a[2]).minus(a[1], a[1])
+  @high[0] = @high[0].minus(a[1] + a[1], a[3]).plus(a[2], a[2])
+  @high[1] = @high[1].minus(a[3], a[3])
 }
 
 inline fn EvenPowers.double(edit self) {
