@@ -35,11 +35,24 @@ pub fn power(base: u64, exponent: u64, modulus: Modulus) -> u64 {
   product
 }
 
-// This uses Fermat's little theorem, which only holds for a prime.
+// This uses Euclid's algorithm. Each remainder is a multiple of a, and their signs alternate.
 pub fn inverse(a: u64, prime: Modulus) -> u64 {
   require 0 < a < prime
 
-  power(a, prime - 2, prime)
+  var larger: u64 = prime
+  var smaller = a
+  var larger_multiple: u64 = 0
+  var multiple: u64 = 1
+  var is_negative = false
+  while smaller > 1 {
+    decreases smaller
+
+    (larger_multiple, multiple) = (multiple, larger_multiple + larger / smaller * multiple)
+    (larger, smaller) = (smaller, larger % smaller)
+    is_negative = not is_negative
+  }
+
+  if is_negative { prime - multiple } else { multiple }
 }
 
 // Whether a residue other than 0 has a square root modulo an odd prime, by Euler's criterion.
@@ -93,14 +106,6 @@ pub inline fn ProductSum.add(edit self, a: u64, b: u64) {
   high = product.high +% u64(@low < product.low)
   @high = @high +% high
   @carries = @carries +% u64(@high < high)
-}
-
-pub inline fn ProductSum.double(edit self) {
-  claim @value() == 2 * (old self).value()
-
-  @carries = 2 * @carries + (@high >> 63)
-  @high = (@high +% @high) + (@low >> 63)
-  @low = @low +% @low
 }
 
 pub inline fn ProductSum.reduce(self, modulus: Modulus) -> u64 {

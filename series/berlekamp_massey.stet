@@ -1,6 +1,6 @@
 // Finds the shortest linear rule for a sequence, by the Berlekamp-Massey method.
 import ../arithmetic/modular { Modulus }
-import ../arithmetic/polynomials { product_coefficient }
+import ../arithmetic/polynomials { product_coefficient, subtract_multiple }
 import ./series { Series }
 
 // The denominator as it was before the order last grew, and the term that it then got wrong.
@@ -8,43 +8,34 @@ type Outgrown { denominator: List<u64>, failed_at: Int, inverse_discrepancy: u64
 
 // Returns a series of the lowest order that begins with these residues.
 pub fn shortest_series(terms: [u64], prime: Modulus) -> Series {
-  var denominator: List<u64> = [1]
+  var denominator: List<u64> = [1], previous = List<u64>()
   var outgrown = Outgrown { denominator: [1], failed_at: -1, inverse_discrepancy: 1 }
   for at in 0..terms.size {
     // This is how far the term is from what the rule so far predicts.
     discrepancy = product_coefficient(denominator, terms, at, prime)
     if discrepancy == 0 { continue }
 
-    next = corrected(denominator, outgrown, at, discrepancy, prime)
-    previous = replace(edit denominator, next)
-    if denominator.size > previous.size {
-      inverse_discrepancy = modular.inverse(discrepancy, prime)
-      outgrown = Outgrown { denominator: previous, failed_at: at, inverse_discrepancy }
+    // It's canceled by subtracting a multiple of the outgrown denominator, shifted so that its own
+    // mistake falls on this term. The earlier terms stay right.
+    start = at - outgrown.failed_at
+    end = start + outgrown.denominator.size
+    grows = end > denominator.size
+    if grows {
+      previous.clear()
+      previous.extend(denominator)
+      denominator.grow_to(end, 0)
+    }
+
+    scale = modular.multiply(discrepancy, outgrown.inverse_discrepancy, prime)
+    subtract_multiple(edit denominator[start..end], outgrown.denominator, scale, prime)
+    if grows {
+      swap(edit outgrown.denominator, edit previous)
+      outgrown.failed_at = at
+      outgrown.inverse_discrepancy = modular.inverse(discrepancy, prime)
     }
   }
 
   order = denominator.size - 1
   numerator = List.filled_by(order, at => product_coefficient(denominator, terms, at, prime))
   Series { numerator, denominator, prime }
-}
-
-// Cancels the discrepancy at one term by subtracting a multiple of the outgrown denominator,
-// shifted so that its own mistake falls on that term. The earlier terms stay right.
-fn corrected(
-  denominator: [u64],
-  outgrown: Outgrown,
-  at: Size,
-  discrepancy: u64,
-  prime: Modulus,
-) -> List<u64> {
-  shift = at - outgrown.failed_at
-  scale = modular.multiply(discrepancy, outgrown.inverse_discrepancy, prime)
-  var next = copy denominator
-  next.grow_to(shift + outgrown.denominator.size, 0)
-  for i, coefficient in outgrown.denominator {
-    correction = modular.multiply(scale, coefficient, prime)
-    next[shift + i] = modular.subtract(next[shift + i], correction, prime)
-  }
-
-  next
 }

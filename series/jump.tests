@@ -1,5 +1,5 @@
 import random
-import ./scalar_jump
+import ./scalar
 
 // Those from 2^32 up have digits of 11, 14, 16, 20 and 21 bits.
 const primes: List<u64> = [
@@ -22,7 +22,7 @@ const primes: List<u64> = [
 
 fn expect_same_as_scalar(series: Series, index: u64) {
   at = Nat.from_u64(index)
-  expect term(series, at) == scalar_jump.term(series, at)
+  expect term(series, at) == scalar.term(series, at)
 }
 
 test "it agrees with the scalar jump" (seed: u64, index: u64) {

@@ -1,5 +1,5 @@
 import random
-import ./scalar_jump
+import ./scalar
 
 // The last two have the longest lattices, so that they need more digits than others of their size.
 const primes: [u64; 9] = [
@@ -21,7 +21,7 @@ fn series_by(order: Size, prime: u64, coefficient: fn(Int) -> u64) -> Series {
 
 fn expect_same_as_scalar(series: Series, index: u64) {
   at = Nat.from_u64(index)
-  expect term(series, at) == scalar_jump.term(series, at)
+  expect term(series, at) == scalar.term(series, at)
 }
 
 test "it agrees with the scalar jump" (seed: u64, index: u16) {
