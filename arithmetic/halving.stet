@@ -7,8 +7,9 @@
 // unrolled.
 import ./vectors { Row, lanes }
 
-// A Fourier transform is about as fast beyond this, and some sums would no longer be exact.
-pub const most_pairs = 28
+// The callers' sums are only known to be exact up to this many. A Fourier transform takes over
+// there.
+pub const most_pairs = 40
 
 // A polynomial with a row of zeros at each end, so that a window can reach past its coefficients.
 pub type Padded { values: [F64; 2 * most_pairs + 2 * lanes] = [0.0; 2 * most_pairs + 2 * lanes] }

@@ -9,20 +9,30 @@ import ./binary_jump
 import ./long_jump
 import ./narrow_jump
 import ./series { Series }
+import ./tiny_jump
 import ./wide_jump
 
 pub fn term(series: Series, index: Nat) -> u64 {
-  if series.order() == 0 { return 0 }
-  if series.prime == 2 { return binary_jump.term(series, index) }
-  if series.order() < 2 * most_pairs { return short_term<most_pairs>(series, index) }
-
-  long_jump.term(series, index)
+  is_wide = series.prime >= 1 << 32
+  match series.order() {
+    0 => 0
+    _ if series.prime == 2 => binary_jump.term(series, index)
+    1 if is_wide => tiny_jump.term<1>(series, index)
+    2 if is_wide => tiny_jump.term<2>(series, index)
+    3 if is_wide => tiny_jump.term<3>(series, index)
+    4 if is_wide => tiny_jump.term<4>(series, index)
+    order if order < 2 * most_pairs => short_term<most_pairs>(series, index)
+    else => long_jump.term(series, index)
+  }
 }
 
-// Picks the smallest of the unrolled jumps that has room for the rule.
+// Picks the smallest of the unrolled jumps that has room for the rule. There's one for every second
+// number of pairs up to 28, and then for 32 and 40, whose code is large.
 fn short_term<pairs>(series: Series, index: Nat) -> u64 {
   if pairs > 2 {
-    if series.order() < 2 * (pairs - 2) { return short_term<pairs - 2>(series, index) }
+    if series.order() < 2 * (pairs - max(2, pairs / 2 - 12)) {
+      return short_term<pairs - max(2, pairs / 2 - 12)>(series, index)
+    }
   }
 
   if series.prime < 1 << 32 {

@@ -24,7 +24,7 @@ pub fn term(series: Series, index: Nat) -> u64 {
 }
 
 fn jump<chunks>(series: Series, index: Nat, lattice: Lattice, digits: Digits, rows: Size) -> u64 {
-  if chunks > 2 {
+  if chunks > 3 {
     if series.order() < 4 * rows * (chunks - 1) {
       return jump<chunks - 1>(series, index, lattice, digits, rows)
     }

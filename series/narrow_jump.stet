@@ -2,7 +2,7 @@
 //
 // A residue is a float from about -p/2 to p/2. Each of Q's is split into its low 16 bits and the
 // rest, so that a sum of products accumulates exactly in two floats, and is reduced only once. A
-// sum has at most 56 products, each of at most 2^31 times 2^15, so it stays below 2^52.
+// sum has at most 80 products, each of at most 2^31 times 2^15, so it stays below 2^53.
 import big { Nat }
 import hint
 import ../arithmetic/halving { Padded, most_pairs }

@@ -2,7 +2,7 @@
 //
 // A residue is from about -p/2 to p/2, and has three digits of up to 21 bits. Read as a quadratic
 // in the base, it's held as its values at five points, since those settle a product of two of them
-// (Toom's method). Each value is at most a little over 2^23, so a sum of 56 products of them is
+// (Toom's method). Each value is at most a little over 2^23, so a sum of 80 products of them is
 // exact in a float. The sums are reduced only once.
 import big { Nat }
 import hint
