@@ -51,7 +51,7 @@ test "sums are exact when all the coefficients are the same large pair" {
   }) else panic("there are candidates")
 
   // With no odd powers, Q(-x) is Q(x), and all the products have one sign.
-  expect_same_as_scalar(series_by(511, prime, at => if at % 2 == 0 { largest } else { 0 }), 1022)
+  expect_same_as_scalar(series_by(2047, prime, at => if at % 2 == 0 { largest } else { 0 }), 4094)
 }
 
 fn digit_count(prime: u64, size: Size) -> Int { digits_for(Lattice(prime), size, size / 32).count }

@@ -1,13 +1,30 @@
-// Checks long rules at an index of a thousand digits. test/full_size.sh runs this as an optimized
+// Checks long rules, and indexes of a thousand digits. test/full_size.sh runs this as an optimized
 // program, since the other tests never run the processor's vector instructions.
 //
-// The sequence is 2^n + 3^n + ..., whose distant terms and sums have closed forms.
+// One sequence is 2^n + 3^n + ..., whose distant terms and sums have closed forms. The others are
+// random, and are compared with stepping.
 import big { Nat }
+import random
 import recurrence { Answer }
+import u128
 
-const primes: [u64; 5] = [
-  998_244_353, 1_431_655_777, 2_147_483_647, 2_147_483_659, 18_446_744_073_709_551_557,
+const primes: List<u64> = [
+  10_007,
+  998_244_353,
+  1_000_000_007,
+  1_431_655_777,
+  2_147_483_647,
+  2_147_483_659,
+  4_294_967_291,
+  4_294_967_311,
+  (1 << 61) - 1,
+  18_446_744_073_709_551_557,
 ]
+
+fn multiply(a: u64, b: u64, prime: u64) -> u64 {
+  product = u128.mul_wide(a, b)
+  product.high.div_wide(product.low, prime).1
+}
 
 fn power_modulo(base: u64, exponent: Nat, modulus: Nat) -> i128 {
   power = big.pow_mod(Nat.from_u64(base), exponent, modulus) else panic("the modulus isn't 0")
@@ -26,20 +43,57 @@ fn sum_over_bases(order: Size, prime: u64, part: fn(u64) -> i128) -> u64 {
   u64(sum % prime)
 }
 
-fn expected_term(index: Nat, order: Size, prime: u64) -> u64 {
-  sum_over_bases(order, prime, base => power_modulo(base, index, Nat.from_u64(prime)))
+fn matches_closed_forms(order: Size, prime: u64) -> Bool {
+  var powers = List.filled(order + 2, u64(1)), terms = List<u64>()
+  for _ in 0..2 * order + 2 {
+    terms.push(sum_over_bases(order, prime, base => powers[Int(base)]))
+    for base in 2..order + 2 { powers[base] = multiply(powers[base], u64(base), prime) }
+  }
+
+  index = Nat.from_u64(3).pow(2095)
+  rule = recurrence.find_unsigned(terms, prime)
+  term = sum_over_bases(order, prime, base => power_modulo(base, index, Nat.from_u64(prime)))
+  sum = sum_over_bases(order, prime, base => geometric_sum(base, index, prime))
+  rule.term(index) == Answer.confirmed(term, 2) and rule.sum_through(index) == :confirmed(sum, 2)
+}
+
+fn matches_stepping(order: Size, prime: u64, edit rng: random.Rng) -> Bool {
+  coefficients = List.filled_by(order, _ => rng.next() % prime)
+  var terms = List.filled_by(order, _ => rng.next() % prime)
+  for at in order..2 * order + 100 + rng.below(100) {
+    var next: i128 = 0
+    for back, coefficient in coefficients {
+      next += multiply(coefficient, terms[at - 1 - back], prime)
+    }
+
+    terms.push(u64(next % prime))
+  }
+
+  rule = recurrence.find_unsigned(terms[..2 * order + 1], prime)
+  last = Nat.from_u64(u64(terms.size - 1))
+  sum = u64(terms.sum(term => i128(term)) % prime)
+  rule.term(last) == Answer.confirmed(terms[terms.size - 1], rule.spare_terms())
+    and rule.sum_through(last) == :confirmed(sum, rule.spare_terms())
 }
 
 fn main() -> u8 {
-  index = Nat.from_u64(3).pow(2095)
   for prime in primes {
-    for order in [1, 7, 8, 49, 50, 150] {
-      terms = List.filled_by(2 * order + 2, n => expected_term(Nat.from_u64(u64(n)), order, prime))
-      rule = recurrence.find_unsigned(terms, prime)
-      term = Answer.confirmed(expected_term(index, order, prime), 2)
-      sum = sum_over_bases(order, prime, base => geometric_sum(base, index, prime))
-      if rule.term(index) != term or rule.sum_through(index) != :confirmed(sum, 2) {
-        Log.line("wrong answer for order {order} modulo {prime}")
+    for order in [1, 3, 7, 8, 49, 50, 79, 150, 700, 1999] {
+      if not matches_closed_forms(order, prime) {
+        Log.line("order {order} modulo {prime} differs from the closed forms")
+        return 1
+      }
+    }
+  }
+
+  // A sum's order is one more, so the long orders are each at the end of one size of transform and
+  // the start of the next. The last prime has a long lattice, and needs the most digits.
+  var rng = random.new(1)
+  orders = List.filled_by(260, order => order) + [319, 383, 447, 511, 895, 1023, 2047, 4095, 8191]
+  for prime in primes + [2, 3, 18_446_702_126_965_312_199] {
+    for order in orders {
+      if not matches_stepping(order, prime, edit rng) {
+        Log.line("order {order} modulo {prime} differs from stepping")
         return 1
       }
     }
