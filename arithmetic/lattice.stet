@@ -3,7 +3,6 @@
 // If s^2 = -d modulo the prime, then a + b s multiplies just as a + b sqrt(-d) does. Every residue
 // is a + b s for some a and b of about the prime's square root. So a complex Fourier transform can
 // multiply polynomials of residues, with numbers that have only half as many bits.
-import hint
 import ./modular { Modulus }
 import ./vectors { ComplexRow, Row }
 
@@ -100,7 +99,6 @@ pub inline fn Lattice.accumulate(
 }
 
 pub simd fn Lattice.pairs_for(self, residues: [u64; vectors.lanes]) -> Pairs {
-  hint.no_inline()
   var pairs = Pairs.zero()
   for byte in reverse 0..8 {
     digits = Row.by(lane => F64(u8.wrap(residues[lane] >> (8 * byte))))

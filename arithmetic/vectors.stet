@@ -110,10 +110,6 @@ pub inline fn ComplexRow.store(edit self, value: ComplexRow) {
   for lane in 0..lanes { @im.lanes[lane] = value.im.lanes[lane] }
 }
 
-pub inline fn ComplexRow.times(self, other: ComplexRow) -> ComplexRow {
-  ComplexRow { re: (@re * other.re).minus(@im, other.im), im: (@re * other.im).plus(@im, other.re) }
-}
-
 pub inline fn ComplexRow.times_i(self) -> ComplexRow { ComplexRow { re: -@im, im: @re } }
 
 // Multiplies by the conjugate, which for a root of unity is to divide by it.

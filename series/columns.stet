@@ -9,7 +9,6 @@
 // quarter turn divided by r. The roots are symmetric about both axes, and the powers of Y are
 // counted from the middle chunk, so that one sum of cosines or sines serves four blocks, or two
 // chunks.
-import hint
 import ../arithmetic/lattice { Lattice, Pairs }
 import ../arithmetic/vectors { Base, Complex, ComplexRow }
 import ./blocks
@@ -51,24 +50,28 @@ pub fn Columns.angles(self) -> List<Int> {
   List.filled_by(2 * chunks, block => if block % 2 == 0 { block + 1 } else { -block })
 }
 
-// The spare row after each block keeps a column's rows from sharing one set of the cache.
+// The spare rows after each block keep a column's rows from sharing one set of the cache.
 pub fn Columns.stride(self) -> Size { @digits.count * @rows + 2 }
 
 // Returns the constant of the numerator that was last spread over the blocks.
 pub fn Columns.constant(self) -> u64 { @lattice.residue_for(@first_row, 0) }
 
 // Returns the blocks of a series.
-pub simd fn Columns.load(edit self, series: Series) -> List<ComplexRow> {
+pub fn Columns.load(edit self, series: Series) -> List<ComplexRow> {
   var values = List.filled(2 * chunks * @stride(), ComplexRow.zero())
   for column in 0..@rows / 2 {
     for chunk in 0..2 * chunks {
       @column[0][chunk] = @lattice.pairs_for(row_of(series, chunk * @rows / 2 + column))
     }
 
-    @spread(column, edit values)
+    @spread_alone(column, edit values)
   }
 
   values
+}
+
+simd fn Columns.spread_alone(edit self, column: Size, edit values: [ComplexRow]) {
+  @spread(column, edit values)
 }
 
 fn row_of(series: Series, row: Size) -> [u64; 8] {
@@ -118,6 +121,8 @@ inline fn Columns.gather(edit self, values: [ComplexRow], carry: F64) {
       roots = @roots_by_power[power]
       var cosines = ComplexRow.zero(), sines = ComplexRow.zero()
       for t in 0..(chunks + 1) / 2 {
+        // A root and its mirror image have the same cosine for an even power, and the same sine for
+        // an odd one.
         cosines = cosines.plus_scaled(sums[t + odd * (chunks - 1 - 2 * t)], roots[t].re)
         sines = sines.plus_scaled(differences[t + (1 - odd) * (chunks - 1 - 2 * t)], roots[t].im)
       }
@@ -174,10 +179,9 @@ inline fn Columns.spread(edit self, column: Size, edit values: [ComplexRow]) {
 }
 
 // Leaves the lowest digits in `low`, and puts the rest in `high`.
-simd fn split_digit(edit low: [Pairs], edit high: [Pairs], base: Base) {
+inline fn split_digit(edit low: [Pairs], edit high: [Pairs], base: Base) {
   require low.size == high.size
 
-  hint.no_inline()
   for chunk in 0..low.size {
     var a = low[chunk].a, b = low[chunk].b
     low[chunk] = Pairs { a: a.take_digit(base), b: b.take_digit(base) }
@@ -185,6 +189,7 @@ simd fn split_digit(edit low: [Pairs], edit high: [Pairs], base: Base) {
   }
 }
 
+// Stores blocks 2t and 2t + 1, and fetches their next column, which the processor wouldn't foresee.
 inline fn store_pair(
   edit values: [ComplexRow],
   t: Size,

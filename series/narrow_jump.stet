@@ -4,24 +4,29 @@
 // rest, so that a sum of products accumulates exactly in two floats, and is reduced only once. A
 // sum has at most 80 products, each of at most 2^31 times 2^15, so it stays below 2^53.
 import big { Nat }
-import hint
 import ../arithmetic/halving { Padded, most_pairs }
 import ../arithmetic/vectors { Row, lanes }
 import ./series { Series }
 
 type Denominator { whole: Padded, low: Padded, high: Padded }
 
-pub simd fn term<pairs>(series: Series, index: Nat) -> u64 {
+pub fn term<pairs>(series: Series, index: Nat) -> u64 {
   require series.order() < 2 * pairs <= 2 * most_pairs, series.prime < 1 << 32
 
   rows = (pairs + 3) / 4
-  prime = F64(series.prime)
-  zero = Padded.zero()
   var p = Padded.zero()
-
-  // The next Q is stored well before it's read, since a load that spans two recent stores stalls.
-  var q = [Denominator { whole: zero, low: zero, high: zero }; 2]
+  var q = [Denominator { whole: Padded.zero(), low: Padded.zero(), high: Padded.zero() }; 2]
   load(series, rows, edit p, edit q[0])
+  halve_to_zero<pairs>(index, F64(series.prime), edit p, edit q)
+
+  // The denominator's constant is still 1.
+  u64(p.coefficient(rows * lanes - 1).floor_mod(series.prime))
+}
+
+// Two denominators take turns, so that the next one is stored well before it's read. A load that
+// spans two recent stores would stall.
+simd fn halve_to_zero<pairs>(index: Nat, prime: F64, edit p: Padded, edit q: [Denominator; 2]) {
+  rows = (pairs + 3) / 4
   for bit in 0..index.bit_length() {
     now = bit % 2
     bottom_high = halving.denominator<pairs>(q[now].whole, q[now].high)
@@ -35,13 +40,9 @@ pub simd fn term<pairs>(series: Series, index: Nat) -> u64 {
     top_low = halving.numerator<pairs>(p, q[now].low, parity)
     for row in 0..rows { p.set(row, reduce(top_high[row], top_low[row], prime)) }
   }
-
-  // The index is now 0, and the denominator's constant is still 1.
-  u64(p.coefficient(rows * lanes - 1).floor_mod(series.prime))
 }
 
 simd fn load(series: Series, rows: Size, edit p: Padded, edit q: Denominator) {
-  hint.no_inline()
   for row in 0..rows {
     top = series.numerator_row(rows - 1 - row)
     bottom = series.denominator_row(row)

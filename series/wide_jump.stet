@@ -5,7 +5,6 @@
 // (Toom's method). Each value is at most a little over 2^23, so a sum of 80 products of them is
 // exact in a float. The sums are reduced only once.
 import big { Nat }
-import hint
 import ../arithmetic/halving { Padded, most_pairs }
 import ../arithmetic/vectors { Base, Row, lanes }
 import ./series { Series }
@@ -24,7 +23,8 @@ type Values = [Padded; points]
 // The numerator, whose coefficients are in reverse order, and the denominator.
 type Fraction = [Values; 2]
 
-pub simd fn term<pairs>(series: Series, index: Nat) -> u64 {
+// This isn't `simd`, so that the vector code isn't inlined into a copy for each size.
+pub fn term<pairs>(series: Series, index: Nat) -> u64 {
   require series.order() < 2 * pairs <= 2 * most_pairs, series.prime >= 1 << 32
 
   rows = (pairs + 3) / 4
@@ -45,7 +45,6 @@ pub simd fn term<pairs>(series: Series, index: Nat) -> u64 {
 simd fn multiply<pairs>(fraction: Fraction, parity: Size, count: Size, edit sums: Fraction) {
   require parity <= 1, count <= points
 
-  hint.no_inline()
   for point in 0..count {
     q = fraction[1][point]
     sums[1][point].set_all(halving.denominator<pairs>(q, q))
@@ -86,7 +85,6 @@ fn Reducer.new(prime: u64) -> Reducer {
 }
 
 simd fn Reducer.load(self, series: Series, rows: Size, edit fraction: Fraction) {
-  hint.no_inline()
   for row in 0..rows {
     var top = series.numerator_row(rows - 1 - row)
     top.reverse()
@@ -110,7 +108,6 @@ fn Reducer.residue(self, values: Values, at: Size) -> u64 {
 simd fn Reducer.reduce_rows(self, sums: Fraction, rows: Size, edit fraction: Fraction) {
   require rows <= most_pairs / 4
 
-  hint.no_inline()
   for row in 0..rows - 1 by 2 {
     var digits = [[Row.of(0.0); 5]; 4]
     for i in 0..4 { digits[i] = interpolate(sums[i % 2], row + i / 2) }
