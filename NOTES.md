@@ -3,6 +3,7 @@
 ## Open questions
 - **Which terms count as confirming a rule?** A rule of order L can be fitted to almost any 2L terms, so only those after the first 2L are counted as spare. Counting all that follow the first L would call most random data confirmed.
 - **How large can the prime be?** SPEC.md has products accumulate in double words, so the prime is taken to be one word: any prime below 2^64.
+- **How much of the jump's method is fixed?** SPEC.md has it halve the index while multiplying polynomials, "accumulating products in double words and reducing only when necessary". Every jump halves the whole index, and reduces each coefficient once in a step. But I read the double words as asking for exact sums, and not for one type of number: most sums are held in two or more floats, and from order 80 a Fourier transform works them out.
 
 ## Rules that must always hold
 1. The rule that's found reproduces every term that I supplied.

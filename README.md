@@ -41,24 +41,36 @@ An index is a `big.Nat` of any length, and `Nat.parse_decimal` reads one from it
 It takes 2L terms to settle a rule of order L, and the spare terms are those after them. With none, the rule is a guess, and others as short may fit too. A spare term is evidence and not proof: a random one fits by chance one time in p, so a small prime needs many.
 
 ## Speed
-These are for an index of 1,000 digits, on one core of a Xeon with AVX-512 (bench/main.stet).
+These are for an index of 1,000 digits, on one core of a Xeon with AVX-512 (bench/main.stet). With only AVX2, a jump takes about twice as long.
 
 | Terms and order | Prime | Finding the rule | A term or a sum |
 |-|-|-:|-:|
-| 100 terms, order 50 | 1,000,000,007 | 0.03 ms | 0.9 ms |
-| | 2^64 - 59 | 0.06 ms | 7 ms |
-| 1,000 terms, order 500 | 1,000,000,007 | 1.2 ms | 62 ms |
-| | 2^64 - 59 | 1.5 ms | 430 ms |
+| 100 terms, order 50 | 1,000,000,007 | 0.01 ms | 0.5 ms |
+| | 2^64 - 59 | 0.03 ms | 1.4 ms |
+| 1,000 terms, order 500 | 1,000,000,007 | 0.3 ms | 12 ms |
+| | 2^64 - 59 | 0.8 ms | 32 ms |
 
-Finding a rule (Berlekamp-Massey) takes time in proportion to the terms times the order. A jump (Bostan-Mori) takes the index's digits times the square of the order, and uses vector instructions for an odd prime below 2^31.
+A contest's batch of 1,010 sequences and 4,040 jumps, with orders up to 1,990, takes about 0.9 s (bench/contest.stet). A jump of order 2,000 works in about 0.2 MB, or 0.4 MB for a 64-bit prime. The package starts no threads, so a caller can give each sequence to another core with `parallel.map`.
+
+Finding a rule (Berlekamp-Massey) takes time in proportion to the terms times the order. A jump (Bostan-Mori) halves the index once for each of its bits, and multiplies two pairs of polynomials each time. How it multiplies depends on the rule:
+
+| Rule | Products | In series/ |
+|-|-|-|
+| Modulo 2 | Bits, from a table | binary_jump |
+| Order 1 to 4, and a prime above 2^32 | Double words of integers | tiny_jump |
+| Other orders below 80 | Exact sums in vectors of floats | narrow_jump, wide_jump |
+| Order 80 and up | A Fourier transform, in time of about L log L | long_jump |
+
+The unrolled vector code adds about 5 MB to a program's file on x86-64, of which a run loads a few hundred KB. Most of it is for processors without AVX2, on which a jump is far slower.
 
 ## What's proved, and what's tested
 Proved, for calls that return:
 - A rule is unconfirmed exactly when the supplied terms number at most twice its order, and otherwise the rest are counted as its spare terms. Every term and sum carries its rule's mark and count.
-- The word arithmetic is exact: subtracting and multiplying residues, doubling and reducing a sum of products, and adding to one that has overflowed fewer than 2^64 - 1 times.
+- The scalar word arithmetic is exact: subtracting and multiplying two residues, reducing a sum of products, and adding to one that has overflowed fewer than 2^64 - 1 times. The vector loops and the floats, which do most of the work, are only tested.
 
-Only tested, mostly against the plain versions in tests/plain.tests:
+Only tested, mostly against the plain versions in tests/plain.tests and series/scalar.tests:
 - The rule reproduces every supplied term, and no shorter rule does. That's compared with Gaussian elimination, on every short sequence modulo 2, 3 and 5, and on random ones for primes up to 2^64.
-- A jump or a running sum gives what stepping gives. Indexes of up to 1,000 digits are compared with a second method or with closed forms. The vector code is also tried on the largest products, which would show a sum that wrapped.
+- A jump or a running sum gives what stepping gives, at every order up to 259 and at some up to 8,191. Indexes of up to 1,000 digits are compared with a second method or with closed forms.
+- No float's rounding changes an answer. The sizes of the digits come from worst-case bounds, which are worked out by hand in the comments, and the code is also tried on the largest products.
 - The spare terms are predicted by the terms before them.
 - Primes are accepted, and other moduli are refused.
