@@ -36,7 +36,7 @@ demo/main.stet solves a whole problem, the domino tilings of a board of 8 by 10^
 | `rule.order()`, `rule.coefficients()`, `rule.prime()` | L, [c1, …, cL] and p, where a(n) = c1 a(n-1) + … + cL a(n-L) mod p for n ≥ L |
 | `rule.spare_terms()`, `rule.is_confirmed()` | How many supplied terms confirmed the rule, and whether any did |
 
-An index is a `big.Nat` of any length, and `Nat.parse_decimal` reads one from its digits. A term or a sum comes back as `:confirmed(value, spare_terms)` or `:unconfirmed(value)`, with a value from 0 to p - 1.
+An index is a `big.Nat` of any length. `Nat.parse_decimal(digits)` reads one of up to 5,000 digits, and gives none for a longer one unless you pass a larger `max_digits`. A term or a sum comes back as `:confirmed(value, spare_terms)` or `:unconfirmed(value)`, with a value from 0 to p - 1.
 
 It takes 2L terms to settle a rule of order L, and the spare terms are those after them. With none, the rule is a guess, and others as short may fit too. A spare term is evidence and not proof: a random one fits by chance one time in p, so a small prime needs many.
 

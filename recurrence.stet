@@ -80,7 +80,8 @@ fn rule_for(residues: [u64], prime: Modulus) -> Rule {
   Rule { series: berlekamp_massey.shortest_series(residues, prime), supplied_terms: residues.size }
 }
 
-// Returns a(index). The time grows with the index's digits times the square of the rule's order.
+// Returns a(index). The time is in proportion to the index's digits. For a rule of order L, it also
+// grows as L^2 below order 80 or modulo 2, and otherwise as about L log L.
 pub fn Rule.term(self, index: Nat) -> Answer {
   claim result.reports(@spare_terms())
 

@@ -66,6 +66,15 @@ test "a jump of hundreds of digits agrees with another method" {
   }
 }
 
+test "an index of more than 5,000 digits can be read by raising the limit" {
+  digits = "1" + "0".repeat(5000)
+  expect Nat.parse_decimal(digits[..5000]) is not none and Nat.parse_decimal(digits) is none
+
+  // The rule is a(n) = n, and 10^4 is 1 modulo 101.
+  index = Nat.parse_decimal(digits, max_digits: digits.size) else panic("these are digits")
+  expect recurrence.find([0, 1, 2, 3, 4], 101).term(index) == :confirmed(1, 1)
+}
+
 test "a sum includes the term at its index, and is as confirmed as its rule" {
   expect recurrence.find([0, 1, 2, 3, 4], 10_007).sum_through(nat(100)) == :confirmed(5050, 1)
   expect recurrence.find([0, 1, 2, 3], 10_007).sum_through(nat(100)) == :unconfirmed(5050)
