@@ -1,8 +1,8 @@
-// Checks long rules, and indexes of a thousand digits. test/full_size.sh runs this as an optimized
-// program, since the other tests never run the processor's vector instructions.
+// Checks long rules, and indexes of up to 30,000 digits. test/full_size.sh runs this as an
+// optimized program, since the other tests never run the processor's vector instructions.
 //
-// One sequence is 2^n + 3^n + ..., whose distant terms and sums have closed forms. The others are
-// random, and are compared with stepping.
+// One sequence is 2^n + 3^n + ..., whose distant terms and sums have closed forms. Another
+// repeats, and the rest are random, and are compared with stepping.
 import big { Nat }
 import random
 import recurrence { Answer }
@@ -76,6 +76,21 @@ fn matches_stepping(order: Size, prime: u64, edit rng: random.Rng) -> Bool {
     and rule.sum_through(last) == :confirmed(sum, rule.spare_terms())
 }
 
+// A cycle of odd length makes the answer depend on every bit of the index.
+fn matches_cycle(period: Size, prime: u64, edit rng: random.Rng) -> Bool {
+  cycle = List.filled_by(period, at => if at < 2 { u64(at) } else { rng.next() % prime })
+  rule = recurrence.find_unsigned(cycle + cycle + cycle, prime)
+
+  laps = Nat.from_bytes(rng.bytes(12_500))
+  last = rng.below(period)
+  index = laps.mul(Nat.from_u64(prime)).mul(Nat.from_u64(u64(period))).add(Nat.from_u64(u64(last)))
+
+  // The count of whole cycles is a multiple of the prime, so they add up to 0.
+  sum = u64(cycle[..=last].sum(term => i128(term)) % prime)
+  rule.term(index) == Answer.confirmed(cycle[last], rule.spare_terms())
+    and rule.sum_through(index) == :confirmed(sum, rule.spare_terms())
+}
+
 fn main() -> u8 {
   for prime in primes {
     for order in [1, 3, 7, 8, 49, 50, 79, 150, 700, 1999] {
@@ -95,6 +110,18 @@ fn main() -> u8 {
       if not matches_stepping(order, prime, edit rng) {
         Log.line("order {order} modulo {prime} differs from stepping")
         return 1
+      }
+    }
+  }
+
+  // These reach each kind of jump. Modulo 2, a wrong one would often be right by chance.
+  for (prime, tries) in [(u64(2), 20), (1_000_000_007, 1), (18_446_744_073_709_551_557, 1)] {
+    for period in [3, 11, 79, 269] {
+      for _ in 0..tries {
+        if not matches_cycle(period, prime, edit rng) {
+          Log.line("a cycle of {period} terms modulo {prime} is wrong at a very long index")
+          return 1
+        }
       }
     }
   }

@@ -66,6 +66,19 @@ test "a jump of hundreds of digits agrees with another method" {
   }
 }
 
+test "modulo 2, a jump of thousands of digits agrees with another method" {
+  order = each(5, 17, 33)
+  var rng = random.new(u64(order))
+  sequence = plain.random_sequence(edit rng, order, 2)
+  rule = recurrence.find_unsigned(sequence.terms(100), 2)
+
+  // A wrong jump would get one bit right half of the time, so a run of terms is compared.
+  start = Nat.from_bytes(rng.bytes(1000))
+  for gap, term in sequence.starting_at(start).terms(64) {
+    expect value_of(rule.term(start.add(nat(gap)))) == term
+  }
+}
+
 test "an index of more than 5,000 digits can be read by raising the limit" {
   digits = "1" + "0".repeat(5000)
   expect Nat.parse_decimal(digits[..5000]) is not none and Nat.parse_decimal(digits) is none

@@ -38,9 +38,11 @@ pub fn Sequence.terms(self, count: Size) -> List<u64> {
   terms
 }
 
-// Returns a term that's too far away to step to, by another method than the package's. Every term
-// is a weighted sum of the first few, and its weights are x^index modulo the rule's polynomial.
-pub fn Sequence.distant_term(self, index: Nat) -> u64 {
+pub fn Sequence.distant_term(self, index: Nat) -> u64 { @starting_at(index).terms(1)[0] }
+
+// Skips terms that are too many to step over, by another method than the package's. Every term is a
+// weighted sum of the first few, and its weights are x^index modulo the rule's polynomial.
+pub fn Sequence.starting_at(self, index: Nat) -> Sequence {
   order = @coefficients.size
   var weights = List.filled_by(order, at => u64(at == 0))
   for bit in reverse 0..index.bit_length() {
@@ -60,9 +62,15 @@ pub fn Sequence.distant_term(self, index: Nat) -> u64 {
     weights = copy square[..order]
   }
 
-  var term: u64 = 0
-  for at, weight in weights { add_product(edit term, weight, @first[at], @prime) }
-  term
+  early = @terms(2 * order)
+  var first = List.filled(order, u64(0))
+  for gap in 0..order {
+    for at, weight in weights {
+      add_product(edit first[gap], weight, early[gap + at], @prime)
+    }
+  }
+
+  Sequence { ..self, first }
 }
 
 // Whether any rule of this order gives the terms. Each term after the first few is a linear
