@@ -1,6 +1,7 @@
 // Arithmetic modulo a number of one word. A residue is a number that's below the modulus.
 import big { Integer }
 import u128
+import ./congruence { congruent }
 
 pub type Modulus = u64 where it >= 2
 
@@ -36,23 +37,49 @@ pub fn power(base: u64, exponent: u64, modulus: Modulus) -> u64 {
 }
 
 // This uses Euclid's algorithm. Each remainder is a multiple of a, and their signs alternate.
-pub fn inverse(a: u64, prime: Modulus) -> u64 {
-  require 0 < a < prime
+pub fn inverse(a: u64, modulus: Modulus) -> u64? {
+  require 0 < a < modulus
+  claim if result is some(b) { b < modulus and congruent(a * b, 1, modulus) }
+  claim if congruence.is_prime(modulus) { result is not none }
+  claim never panics
+  claim terminates
 
-  var larger: u64 = prime
+  var larger: u64 = modulus
   var smaller = a
   var larger_multiple: u64 = 0
   var multiple: u64 = 1
   var is_negative = false
+  spec var larger_laps = 1
+  spec var laps = 0
   while smaller > 1 {
     decreases smaller
+    invariant smaller < larger and larger > 1 and (larger < modulus or smaller > 0)
+    invariant multiple > 0 and larger * multiple + smaller * larger_multiple == modulus
+    invariant smaller == laps * modulus + if is_negative { -(a * multiple) } else { a * multiple }
+    invariant larger
+      == larger_laps * modulus
+        + if is_negative { a * larger_multiple } else { -(a * larger_multiple) }
 
+    spec next_laps = larger_laps - larger / smaller * laps
+    spec larger_laps = laps
+    spec laps = next_laps
     (larger_multiple, multiple) = (multiple, larger_multiple + larger / smaller * multiple)
     (larger, smaller) = (smaller, larger % smaller)
     is_negative = not is_negative
   }
 
-  if is_negative { prime - multiple } else { multiple }
+  if smaller == 0 {
+    proof division_is_unique(modulus, larger, multiple, 0)
+    return none
+  }
+
+  proof if is_negative {
+    congruence.differ_by_multiple(a * (modulus - multiple), 1, a - laps, modulus)
+  } else {
+    congruence.differ_by_multiple(a * multiple, 1, -laps, modulus)
+  }
+
+  if is_negative { modulus - multiple } else { multiple }
 }
 
 // Whether a residue other than 0 has a square root modulo an odd prime, by Euler's criterion.

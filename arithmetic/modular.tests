@@ -17,8 +17,10 @@ test power {
 test "a residue times its inverse is 1" (number: u64) {
   prime = each(u64(2), 3, 1_000_000_007, largest_prime)
   residue = number % (prime - 1) + 1
-  expect multiply(residue, inverse(residue, prime), prime) == 1
+  expect inverse(residue, prime) is some(other) and multiply(residue, other, prime) == 1
 }
+
+expect inverse(6, 15) is none
 
 test "a sum of products agrees with big integers" (pairs: List<(u64, u64)>, modulus: Modulus) {
   var sum = ProductSum(), exact = Nat.zero()

@@ -31,7 +31,8 @@ pub fn shortest_series(terms: [u64], prime: Modulus) -> Series {
     if grows {
       swap(edit outgrown.denominator, edit previous)
       outgrown.failed_at = at
-      outgrown.inverse_discrepancy = modular.inverse(discrepancy, prime)
+      outgrown.inverse_discrepancy =
+        modular.inverse(discrepancy, prime) else panic("the modulus is prime")
     }
   }
 
