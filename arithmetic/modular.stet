@@ -1,7 +1,7 @@
 // Arithmetic modulo a number of one word. A residue is a number that's below the modulus.
 import big { Integer }
 import u128
-import ./congruence { congruent }
+import ./congruence { congruent, residue }
 
 pub type Modulus = u64 where it >= 2
 
@@ -26,8 +26,14 @@ pub fn multiply(a: u64, b: u64, modulus: Modulus) -> u64 {
 }
 
 pub fn power(base: u64, exponent: u64, modulus: Modulus) -> u64 {
+  claim result == residue(Int(base).power(exponent), modulus)
+
   var product: u64 = 1, square = base, bits = exponent
   while bits > 0 {
+    invariant product < modulus
+    invariant congruent(product * Int(square).power(bits), Int(base).power(exponent), modulus)
+
+    proof squaring_keeps_power(product, square, bits, modulus)
     if bits % 2 == 1 { product = multiply(product, square, modulus) }
     square = multiply(square, square, modulus)
     bits /= 2
@@ -110,9 +116,9 @@ pub fn square_root(a: u64, prime: Modulus) -> u64 {
 }
 
 pub fn reduce_big(number: Integer, modulus: Modulus) -> u64 {
-  var residue: u64 = 0
-  for limb in reverse number.magnitude.limbs { residue = remainder(residue, limb, modulus) }
-  if number.negative { negate(residue, modulus) } else { residue }
+  var rest: u64 = 0
+  for limb in reverse number.magnitude.limbs { rest = remainder(rest, limb, modulus) }
+  if number.negative { negate(rest, modulus) } else { rest }
 }
 
 // A sum of products that hasn't been reduced yet. It's a double word, with a count of the times
@@ -163,4 +169,25 @@ inline fn remainder(high: u64, low: u64, modulus: Modulus) -> u64 {
 proof fn leading_words_can_be_reduced(leading: Int, word: Int, modulus: Int) {
   require leading >= 0, word >= 0, modulus > 0
   claim (leading % modulus * (1 << 64) + word) % modulus == (leading * (1 << 64) + word) % modulus
+}
+
+proof fn squaring_keeps_power(product: Int, base: Int, exponent: Int, m: Int) {
+  require product >= 0, base >= 0, exponent > 0, m > 0
+
+  spec next = if exponent % 2 == 1 { product * base % m } else { product }
+  claim congruent(next * (base * base % m).power(exponent / 2), product * base.power(exponent), m)
+
+  half = exponent / 2
+  power_of_product(base, base, half)
+  power_of_sum(base, half, half)
+  power_of_remainder(base * base, half, m)
+  exact = if exponent % 2 == 1 { product * base } else { product }
+  prove exact * (base * base).power(half) == product * base.power(exponent)
+  congruence.multiply_congruences(
+    next,
+    exact,
+    (base * base % m).power(half),
+    (base * base).power(half),
+    m,
+  )
 }

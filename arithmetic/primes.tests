@@ -31,3 +31,16 @@ test "strong pseudoprimes are refused" {
   expect not is_prime(each(u64(2047), 1_373_653, 25_326_001, 3_215_031_751, 2_152_302_898_747))
   expect not is_prime(each(u64(3_474_749_660_383), 341_550_071_728_321, 3_825_123_056_546_413_051))
 }
+
+// These came from a search of every composite number up to `first_to_pass_four`.
+test "each of the four bases is the only one to refuse some composite number" {
+  (needed, composite) = each(
+    (u64(2), u64(1_024_651)),
+    (2, 32_817_151),
+    (3, 746_331_041),
+    (5, 2_284_453),
+    (7, 25_326_001),
+  )
+  expect not is_prime_by_trial_division(composite) and not is_prime(composite)
+  expect [u64(2), 3, 5, 7].filter(base => not is_strong_probable_prime(composite, base)) == [needed]
+}
