@@ -9,6 +9,7 @@ pub module
 import big { Integer, Nat }
 import ./arithmetic/modular { Modulus }
 import ./arithmetic/primes
+import ./arithmetic/products { is_reduced }
 import ./series/berlekamp_massey
 import ./series/jump
 import ./series/series { Series }
@@ -77,6 +78,8 @@ fn checked_prime(modulus: u64) -> Modulus {
 }
 
 fn rule_for(residues: [u64], prime: Modulus) -> Rule {
+  proved require is_reduced(residues, prime), prime == 2 or prime % 2 == 1
+
   Rule { series: berlekamp_massey.shortest_series(residues, prime), supplied_terms: residues.size }
 }
 

@@ -66,3 +66,10 @@ pub proof fn multiply_congruences(x: Int, y: Int, u: Int, v: Int, m: Int) {
   scale_congruence(u, x, y, m)
   scale_congruence(y, u, v, m)
 }
+
+pub proof fn subtracting_residue(a: Int, b: Int, m: Int) {
+  require 0 <= a < m
+  claim (a + m - residue(b, m)) % m == residue(a - b, m)
+
+  differ_by_multiple(a + m - residue(b, m), a - b, quotient(b, m) + 1, m)
+}

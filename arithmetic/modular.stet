@@ -116,8 +116,18 @@ pub fn square_root(a: u64, prime: Modulus) -> u64 {
 }
 
 pub fn reduce_big(number: Integer, modulus: Modulus) -> u64 {
+  claim result == residue(number.value(), modulus)
+
+  limbs = number.magnitude.limbs
   var rest: u64 = 0
-  for limb in reverse number.magnitude.limbs { rest = remainder(rest, limb, modulus) }
+  for at in reverse 0..limbs.size {
+    invariant rest == big.limbs_value(limbs[at..]) % modulus
+
+    proof leading_words_can_be_reduced(big.limbs_value(limbs[at + 1..]), limbs[at], modulus)
+    rest = remainder(rest, limbs[at], modulus)
+  }
+
+  proof congruence.subtracting_residue(0, number.magnitude.value(), modulus)
   if number.negative { negate(rest, modulus) } else { rest }
 }
 
@@ -127,10 +137,13 @@ pub type ProductSum { low: u64, high: u64, carries: u64 }
 
 pub spec fn ProductSum.value(self) -> Int { (@carries * (1 << 64) + @high) * (1 << 64) + @low }
 
+pub spec fn ProductSum.overflows(self) -> Int { @carries }
+
 pub fn ProductSum.new() -> ProductSum { ProductSum { low: 0, high: 0, carries: 0 } }
 
 pub inline fn ProductSum.add(edit self, a: u64, b: u64) {
   claim if old @carries < u64.max_value() { @value() == (old self).value() + a * b }
+  claim @overflows() <= (old self).overflows() + 1
 
   // Written this way, the carries compile to add and adc. The count can't wrap in fewer than 2^64
   // calls, which is more than any list has items.

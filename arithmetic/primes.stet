@@ -25,7 +25,11 @@ pub fn is_prime(number: u64) -> Bool {
     every base in [11, 13, 17, 19, 23, 29, 31, 37] { passes(number, base, number - 1) }
   }
 
+  // Montgomery's method relies on this.
+  claim if result { number == 2 or number % 2 == 1 }
+
   if number < 2 { return false }
+  proof if number % 2 == 0 { even_number_fails(number) }
   needed = if number < first_to_pass_four { bases[..4] } else { bases[..] }
   bases.has(number) or needed.all(base => is_strong_probable_prime(number, base))
 }
@@ -103,4 +107,13 @@ proof fn prime_passes(prime: Int, base: Int, exponent: Int) {
   congruence.add_congruences(root * root, 1, root, root, prime)
   fermat.cancel(root + 1, root, 1, prime)
   prime_passes(prime, base, exponent / 2)
+}
+
+proof fn even_number_fails(number: Int) {
+  require number >= 2, number % 2 == 0
+  claim not passes(number, 2, number - 1)
+
+  half = Int(2).power(number - 2)
+  prove residue(2 * half, number)
+    == 2 * (half - congruence.quotient(2 * half, number) * (number / 2))
 }
