@@ -1,5 +1,7 @@
 // A sequence that follows a linear rule, held as a fraction of two polynomials.
+import ../arithmetic/congruence { congruent }
 import ../arithmetic/modular { Modulus }
+import ../arithmetic/products { coefficient, product_at }
 
 // Term n is the coefficient of x^n in the power series of numerator / denominator. The rule
 // a(n) = c1 a(n-1) + c2 a(n-2) + ... has the denominator 1 - c1 x - c2 x^2 - ..., and the numerator
@@ -7,8 +9,8 @@ import ../arithmetic/modular { Modulus }
 pub data Series { numerator: List<u64>, denominator: List<u64>, prime: Modulus }
   where denominator.size == numerator.size + 1
     and denominator[0] == 1
-    and numerator.all(coefficient => coefficient < prime)
-    and denominator.all(coefficient => coefficient < prime)
+    and numerator.all(value => value < prime)
+    and denominator.all(value => value < prime)
 
 pub fn Series.order(self) -> Size { @numerator.size }
 
@@ -29,9 +31,21 @@ pub fn Series.running_sums(self) -> Series {
   var numerator = copy @numerator, denominator = copy @denominator
   numerator.push(0)
   denominator.push(0)
-  for degree, coefficient in @denominator {
-    denominator[degree + 1] = modular.subtract(denominator[degree + 1], coefficient, @prime)
+  for degree, value in @denominator {
+    denominator[degree + 1] = modular.subtract(denominator[degree + 1], value, @prime)
   }
 
   Series { numerator, denominator, prime: @prime }
+}
+
+// Whether the power series of p / q begins with these terms, modulo m.
+pub spec fn expands(p: [Int], q: [Int], terms: [Int], m: Int) -> Bool {
+  every n in 0..terms.size { congruent(product_at(q, terms, n), coefficient(p, n), m) }
+}
+
+// Whether the rule that has this denominator gives the first `count` terms, modulo m.
+pub spec fn fits(q: [Int], terms: [Int], count: Int, m: Int) -> Bool {
+  q.size > 0
+    and q[0] == 1
+    and every n in q.size - 1..count { congruent(product_at(q, terms, n), 0, m) }
 }
