@@ -7,16 +7,21 @@
 pub module
 
 import big { Integer, Nat }
+import ./arithmetic/congruence
 import ./arithmetic/modular { Modulus }
 import ./arithmetic/primes
-import ./arithmetic/products { is_reduced }
+import ./proofs/rules
 import ./series/berlekamp_massey
 import ./series/jump
 import ./series/series { Series }
+import ./stepping
 import ./wording
 
 // A linear recurrence modulo a prime, together with the terms that it starts from.
 pub type Rule { series: Series, supplied_terms: Size }
+
+// The terms as the caller gave them, which only proofs read.
+spec data Supplied { terms: List<Int> }
 
 // A term or a sum modulo the prime, with how many supplied terms confirmed the rule that gave it.
 // It's a variant, so that a caller can't take the value without seeing whether it's a guess.
@@ -42,34 +47,48 @@ NotPrime is Shown {
 // may be negative, and needn't be reduced.
 pub fn find(terms: [Int], prime: u64) -> Rule fails NotPrime {
   claim fails == not primes.is_prime(prime)
+  claim if congruence.is_prime(prime) { succeeds }
+  claim if succeeds { result.is_shortest_for(terms) }
   claim if succeeds {
     result.prime() == prime and result.counts_spare_terms_of(terms.size)
   }
 
   modulus = checked_prime(prime)
-  rule_for(terms.map(term => u64(i128(term).floor_mod(modulus))), modulus)
+  rule_for(
+    terms.map(term => u64(i128(term).floor_mod(modulus))),
+    modulus,
+    proof_only(Supplied { terms }),
+  )
 }
 
 // Like `find`, for terms that may be 2^63 or more.
 pub fn find_unsigned(terms: [u64], prime: u64) -> Rule fails NotPrime {
   claim fails == not primes.is_prime(prime)
+  claim if congruence.is_prime(prime) { succeeds }
+  claim if succeeds { result.is_shortest_for(terms) }
   claim if succeeds {
     result.prime() == prime and result.counts_spare_terms_of(terms.size)
   }
 
   modulus = checked_prime(prime)
-  rule_for(terms.map(term => term % modulus), modulus)
+  rule_for(terms.map(term => term % modulus), modulus, proof_only(Supplied { terms }))
 }
 
 // Like `find`, for exact terms of any size.
 pub fn find_big(terms: [Integer], prime: u64) -> Rule fails NotPrime {
   claim fails == not primes.is_prime(prime)
+  claim if congruence.is_prime(prime) { succeeds }
+  claim if succeeds { result.is_shortest_for(terms.map(term => term.value())) }
   claim if succeeds {
     result.prime() == prime and result.counts_spare_terms_of(terms.size)
   }
 
   modulus = checked_prime(prime)
-  rule_for(terms.map(term => modular.reduce_big(term, modulus)), modulus)
+  rule_for(
+    terms.map(term => modular.reduce_big(term, modulus)),
+    modulus,
+    proof_only(Supplied { terms: terms.map(term => term.value()) }),
+  )
 }
 
 fn checked_prime(modulus: u64) -> Modulus {
@@ -77,10 +96,14 @@ fn checked_prime(modulus: u64) -> Modulus {
   modulus
 }
 
-fn rule_for(residues: [u64], prime: Modulus) -> Rule {
-  proved require is_reduced(residues, prime), prime == 2 or prime % 2 == 1
+fn rule_for(residues: [u64], prime: Modulus, supplied: ProofOnly<Supplied>) -> Rule {
+  proved require rules.are_residues_of(residues, supplied.terms, prime),
+    prime == 2 or prime % 2 == 1
+  claim result.is_shortest_for(supplied.terms)
 
-  Rule { series: berlekamp_massey.shortest_series(residues, prime), supplied_terms: residues.size }
+  series = berlekamp_massey.shortest_series(residues, prime)
+  proof rules.shortest_series_has_shortest_rule(series, supplied.terms, residues)
+  Rule { series, supplied_terms: residues.size }
 }
 
 // Returns a(index). The time is in proportion to the index's digits. For a rule of order L, it also
@@ -110,6 +133,13 @@ pub fn Rule.order(self) -> Size { @series.order() }
 // Returns [c1, c2, ...], where a(n) = c1 a(n-1) + c2 a(n-2) + ... modulo the prime. The list ends
 // in zeros if the sequence begins with terms that don't affect the rest.
 pub fn Rule.coefficients(self) -> List<u64> {
+  claim result == @weights()
+  claim result.size == @order() and result.all(coefficient => coefficient < @prime())
+
+  prove every value in @series.denominator {
+    modular.negate(value, @series.prime) == congruence.residue(-Int(value), @series.prime)
+  }
+
   @series.denominator[1..].map(coefficient => modular.negate(coefficient, @series.prime))
 }
 
@@ -126,6 +156,15 @@ Rule is Shown {
     formula = wording.formula(@coefficients(), @prime())
     "a(n) = {formula} mod {@prime()} for n >= {@order()}, {wording.confirmation(@spare_terms())}"
   }
+}
+
+// The list that `coefficients` returns.
+pub spec fn Rule.weights(self) -> [Int] { @series.rule() }
+
+// The rule reproduces every one of these terms, and no shorter rule does.
+pub spec fn Rule.is_shortest_for(self, terms: [Int]) -> Bool {
+  stepping.reproduces(@weights(), terms, @prime())
+    and stepping.is_shortest(@weights(), terms, @prime())
 }
 
 // What the claims say of a rule that was found from this many terms.

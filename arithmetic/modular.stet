@@ -14,7 +14,9 @@ pub fn subtract(a: u64, b: u64, modulus: Modulus) -> u64 {
 
 pub fn negate(a: u64, modulus: Modulus) -> u64 {
   require a < modulus
+  claim result == residue(-Int(a), modulus)
 
+  proof congruence.subtracting_residue(0, a, modulus)
   subtract(0, a, modulus)
 }
 

@@ -1,5 +1,5 @@
 // A sequence that follows a linear rule, held as a fraction of two polynomials.
-import ../arithmetic/congruence { congruent }
+import ../arithmetic/congruence { congruent, residue }
 import ../arithmetic/modular { Modulus }
 import ../arithmetic/products { coefficient, product_at }
 
@@ -13,6 +13,11 @@ pub data Series { numerator: List<u64>, denominator: List<u64>, prime: Modulus }
     and denominator.all(value => value < prime)
 
 pub fn Series.order(self) -> Size { @numerator.size }
+
+// Returns [c1, c2, ...].
+pub spec fn Series.rule(self) -> [Int] {
+  @denominator[1..].map(value => residue(-Int(value), @prime))
+}
 
 // Returns the numerator's coefficients from 8 * number on, with zeros after its end.
 pub fn Series.numerator_row(self, number: Size) -> [u64; 8] { row_of(@numerator, number) }

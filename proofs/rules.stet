@@ -1,0 +1,100 @@
+// Carries what's proved about a series over to rules and terms, as stepping.stet defines them.
+import ../arithmetic/congruence { add_congruences, congruent, multiply_congruences, residue }
+import ../arithmetic/products { partial_product, product_at }
+import ../series/series { Series, fits }
+import ../stepping { is_shortest, predicted, reproduces }
+
+pub spec fn are_residues_of(residues: [Int], terms: [Int], m: Int) -> Bool {
+  m > 0
+    and residues.size == terms.size
+    and every n in 0..terms.size { residues[n] == residue(terms[n], m) }
+}
+
+pub proof fn shortest_series_has_shortest_rule(series: Series, terms: [Int], residues: [Int]) {
+  spec (q, prime) = (series.denominator, series.prime)
+
+  require are_residues_of(residues, terms, prime), fits(q, residues, residues.size, prime)
+  require every other: List<u64> {
+    if fits(other, residues, residues.size, prime) { other.size >= q.size }
+  }
+
+  claim reproduces(series.rule(), terms, prime), is_shortest(series.rule(), terms, prime)
+
+  rule_has_denominator(series)
+  reproduces_if_fits(series.rule(), q, terms, residues, prime)
+  prove every other: List<u64> {
+    if other.size < series.order() { not reproduces(other, terms, prime) }
+  } by {
+    reproduces_if_fits(other, denominator_for(other, prime), terms, residues, prime)
+  }
+}
+
+spec fn is_denominator_of(q: [Int], rule: [Int], m: Int) -> Bool {
+  q.size == rule.size + 1
+    and q[0] == 1
+    and every i in 0..rule.size { congruent(q[i + 1], -rule[i], m) }
+}
+
+spec fn denominator_for(rule: [u64], m: u64) -> [u64] {
+  require m > 0
+  claim is_denominator_of(result, rule, m)
+
+  [u64(1)] + rule.map(weight => u64(residue(-Int(weight), m)))
+}
+
+proof fn rule_has_denominator(series: Series) {
+  claim is_denominator_of(series.denominator, series.rule(), series.prime)
+
+  (q, rule) = (series.denominator, series.rule())
+  prove every i in 0..rule.size { congruent(q[i + 1], -rule[i], series.prime) } by {
+    add_congruences(0, 0, rule[i], -Int(q[i + 1]), series.prime)
+  }
+}
+
+proof fn reproduces_if_fits(rule: [Int], q: [Int], terms: [Int], residues: [Int], m: Int) {
+  require is_denominator_of(q, rule, m), are_residues_of(residues, terms, m)
+  claim reproduces(rule, terms, m) == fits(q, residues, residues.size, m)
+
+  prove every n in rule.size..terms.size {
+    congruent(terms[n], predicted(rule, terms, n), m) == congruent(product_at(q, residues, n), 0, m)
+  } by {
+    prediction = predicted(rule, terms, n)
+    product_is_discrepancy(rule, q, terms, residues, n, rule.size, m)
+    if congruent(terms[n], prediction, m) {
+      add_congruences(terms[n], prediction, prediction, prediction, m)
+    }
+
+    if congruent(terms[n] - prediction, 0, m) {
+      add_congruences(terms[n] - prediction, 0, prediction, prediction, m)
+    }
+  }
+}
+
+proof fn product_is_discrepancy(
+  rule: [Int],
+  q: [Int],
+  terms: [Int],
+  residues: [Int],
+  n: Int,
+  count: Int,
+  m: Int,
+) {
+  require is_denominator_of(q, rule, m), are_residues_of(residues, terms, m)
+  require 0 <= count <= rule.size <= n < terms.size
+  claim congruent(
+    partial_product(q, residues, n, count + 1),
+    terms[n] - predicted(rule[..count], terms, n),
+    m,
+  )
+
+  if count == 0 { return }
+  product_is_discrepancy(rule, q, terms, residues, n, count - 1, m)
+  multiply_congruences(q[count], -rule[count - 1], residues[n - count], terms[n - count], m)
+  add_congruences(
+    partial_product(q, residues, n, count),
+    terms[n] - predicted(rule[..count - 1], terms, n),
+    q[count] * residues[n - count],
+    -rule[count - 1] * terms[n - count],
+    m,
+  )
+}

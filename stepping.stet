@@ -1,0 +1,20 @@
+// What the public claims mean by a rule, and by stepping along one. It's written from SPEC.md, and
+// uses none of the package's code.
+import ./arithmetic/congruence { congruent }
+
+// Returns c1 a(n-1) + c2 a(n-2) + ..., before it's reduced.
+pub spec fn predicted(rule: [Int], terms: [Int], n: Int) -> Int {
+  require rule.size <= n <= terms.size
+
+  range_list(0, rule.size).sum(back => rule[back] * terms[n - 1 - back])
+}
+
+pub spec fn reproduces(rule: [Int], terms: [Int], prime: Int) -> Bool {
+  every n in rule.size..terms.size { congruent(terms[n], predicted(rule, terms, n), prime) }
+}
+
+pub spec fn is_shortest(rule: [Int], terms: [Int], prime: Int) -> Bool {
+  every other: List<u64> {
+    if other.size < rule.size { not reproduces(other, terms, prime) }
+  }
+}
