@@ -49,6 +49,18 @@ pub proof fn multiples_add_nothing(a: [Int], b: [Int], degree: Int, from: Int, t
   )
 }
 
+pub proof fn congruent_factors(a: [Int], b: [Int], c: [Int], n: Int, count: Int, m: Int) {
+  require m > 0, every i in 0..n + 1 { congruent(coefficient(b, i), coefficient(c, i), m) }
+  claim congruent(partial_product(a, b, n, count), partial_product(a, c, n, count), m)
+
+  if count <= 0 { return }
+  i = count - 1
+  congruent_factors(a, b, c, n, i, m)
+  (x, y, z) = (coefficient(a, i), coefficient(b, n - i), coefficient(c, n - i))
+  scale_congruence(x, y, z, m)
+  add_congruences(partial_product(a, b, n, i), partial_product(a, c, n, i), x * y, x * z, m)
+}
+
 // Whether c is a - scale x^shift b, modulo m.
 pub spec fn is_combination(c: [Int], a: [Int], b: [Int], scale: Int, shift: Int, m: Int) -> Bool {
   shift >= 0 and c.size >= max(a.size, shift + b.size) and every i in 0..c.size {
@@ -107,6 +119,32 @@ pub proof fn factors_swap(a: [Int], b: [Int], c: [Int], n: Int) {
   table_is_product(a, b, c, n, a.size)
   table_is_product(b, a, c, n, b.size)
   table_transposes(a, b, c, n, a.size, b.size)
+}
+
+// This is `factors_swap` with 1 as the third factor.
+pub proof fn commutes(a: [Int], b: [Int], n: Int) {
+  claim product_at(a, b, n) == product_at(b, a, n)
+
+  factors_swap(a, b, [1], n)
+  one_changes_nothing(a, b, n, a.size)
+  one_changes_nothing(b, a, n, b.size)
+}
+
+proof fn one_changes_nothing(a: [Int], b: [Int], n: Int, count: Int) {
+  claim partial_product(a, product(b, [1]), n, count) == partial_product(a, b, n, count)
+
+  if count <= 0 { return }
+  one_changes_nothing(a, b, n, count - 1)
+  degree = n - (count - 1)
+  coefficient_of_product(b, [1], degree)
+  if 0 <= degree < b.size {
+    zeros_add_nothing(b, [1], degree, 0, degree)
+    zeros_add_nothing(b, [1], degree, degree + 1, b.size)
+  } else {
+    zeros_add_nothing(b, [1], degree, 0, b.size)
+  }
+
+  prove product_at(b, [1], degree) == coefficient(b, degree)
 }
 
 // The sum of a[i] b[j] c[n - i - j], for each row i and column j.

@@ -1,5 +1,5 @@
 import random
-import ./scalar
+import ./plain_jump
 
 // Those from 2^32 up have digits of 11, 14, 16, 20 and 21 bits.
 const primes: List<u64> = [
@@ -20,18 +20,18 @@ const primes: List<u64> = [
   18_446_744_073_709_551_557,
 ]
 
-fn expect_same_as_scalar(series: Series, index: u64) {
+fn expect_same_as_plain(series: Series, index: u64) {
   at = Nat.from_u64(index)
-  expect term(series, at) == scalar.term(series, at)
+  expect term(series, at) == plain_jump.term(series, at)
 }
 
-test "it agrees with the scalar jump" (seed: u64, index: u64) {
+test "it agrees with the plain jump" (seed: u64, index: u64) {
   var rng = random.new(seed)
   for prime in primes {
     order = rng.between(1, 70)
     numerator = List.filled_by(order, _ => rng.next() % prime)
     denominator = List.filled_by(order + 1, at => if at == 0 { 1 } else { rng.next() % prime })
-    expect_same_as_scalar(Series { numerator, denominator, prime }, index)
+    expect_same_as_plain(Series { numerator, denominator, prime }, index)
   }
 }
 
@@ -56,8 +56,8 @@ test "no sum is rounded when every product is as large as it can be" {
     denominator[0] = 1
 
     series = Series { numerator: List.filled(order, large), denominator, prime }
-    expect_same_as_scalar(series, 1000)
-    expect_same_as_scalar(series, 1001)
+    expect_same_as_plain(series, 1000)
+    expect_same_as_plain(series, 1001)
   }
 }
 
@@ -66,5 +66,5 @@ test "modulo 2, it agrees at each end of a piece and of a vector" {
   var rng = random.new(u64(order))
   numerator = List.filled_by(order, _ => rng.next() % 2)
   denominator = List.filled_by(order + 1, at => if at % order == 0 { 1 } else { rng.next() % 2 })
-  expect_same_as_scalar(Series { numerator, denominator, prime: 2 }, 0xa6f3)
+  expect_same_as_plain(Series { numerator, denominator, prime: 2 }, 0xa6f3)
 }

@@ -1,5 +1,5 @@
 import random
-import ./scalar
+import ./plain_jump
 
 // The last two have the longest lattices, so that they need more digits than others of their size.
 const primes: [u64; 9] = [
@@ -19,15 +19,15 @@ fn series_by(order: Size, prime: u64, coefficient: fn(Int) -> u64) -> Series {
   Series { numerator: List.filled_by(order, coefficient), denominator, prime }
 }
 
-fn expect_same_as_scalar(series: Series, index: u64) {
+fn expect_same_as_plain(series: Series, index: u64) {
   at = Nat.from_u64(index)
-  expect term(series, at) == scalar.term(series, at)
+  expect term(series, at) == plain_jump.term(series, at)
 }
 
-test "it agrees with the scalar jump" (seed: u64, index: u16) {
+test "it agrees with the plain jump" (seed: u64, index: u16) {
   var rng = random.new(seed)
   prime = primes[rng.below(primes.size)]
-  expect_same_as_scalar(series_by(rng.between(1, 150), prime, _ => rng.next() % prime), index)
+  expect_same_as_plain(series_by(rng.between(1, 150), prime, _ => rng.next() % prime), index)
 }
 
 test "it agrees at each end of every size of transform" {
@@ -35,7 +35,7 @@ test "it agrees at each end of every size of transform" {
   var rng = random.new(u64(size))
   for order in [size - 1, size] {
     prime = primes[rng.below(primes.size)]
-    expect_same_as_scalar(series_by(order, prime, _ => rng.next() % prime), u64(2 * order - 3))
+    expect_same_as_plain(series_by(order, prime, _ => rng.next() % prime), u64(2 * order - 3))
   }
 }
 
@@ -51,7 +51,7 @@ test "sums are exact when all the coefficients are the same large pair" {
   }) else panic("there are candidates")
 
   // With no odd powers, Q(-x) is Q(x), and all the products have one sign.
-  expect_same_as_scalar(series_by(2047, prime, at => if at % 2 == 0 { largest } else { 0 }), 4094)
+  expect_same_as_plain(series_by(2047, prime, at => if at % 2 == 0 { largest } else { 0 }), 4094)
 }
 
 fn digit_count(prime: u64, size: Size) -> Int { digits_for(Lattice(prime), size, size / 32).count }

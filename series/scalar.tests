@@ -1,5 +1,4 @@
-// Finding a rule and jumping along it, a coefficient at a time, to compare the fast code with.
-import big { Nat }
+// Finding a rule a coefficient at a time, to compare the fast code with.
 import ../arithmetic/modular { Modulus, ProductSum }
 import ./series { Series }
 
@@ -7,21 +6,6 @@ fn product_coefficient(a: [u64], b: [u64], degree: Size, modulus: Modulus) -> u6
   var sum = ProductSum()
   for i in max(0, degree + 1 - b.size)..min(a.size, degree + 1) { sum.add(a[i], b[degree - i]) }
   sum.reduce(modulus)
-}
-
-pub fn term(series: Series, index: Nat) -> u64 {
-  prime = series.prime
-  var p = copy series.numerator, q = copy series.denominator
-  for bit in 0..index.bit_length() {
-    parity = Int(index.has_bit(bit))
-    mirrored =
-      List.filled_by(q.size, k => if k % 2 == 0 { q[k] } else { modular.negate(q[k], prime) })
-    p = List.filled_by(p.size, k => product_coefficient(p, mirrored, 2 * k + parity, prime))
-    q = List.filled_by(q.size, k => product_coefficient(q, mirrored, 2 * k, prime))
-  }
-
-  // The index is now 0, and the denominator's constant is still 1.
-  p[0]
 }
 
 // The denominator as it was before the order last grew, and the term that it then got wrong.

@@ -1,7 +1,7 @@
 // A sequence that follows a linear rule, held as a fraction of two polynomials.
 import ../arithmetic/congruence { congruent, residue }
 import ../arithmetic/modular { Modulus }
-import ../arithmetic/products { coefficient, product_at }
+import ../arithmetic/products { coefficient, is_reduced, product_at }
 
 // Term n is the coefficient of x^n in the power series of numerator / denominator. The rule
 // a(n) = c1 a(n-1) + c2 a(n-2) + ... has the denominator 1 - c1 x - c2 x^2 - ..., and the numerator
@@ -41,6 +41,32 @@ pub fn Series.running_sums(self) -> Series {
   }
 
   Series { numerator, denominator, prime: @prime }
+}
+
+// What every jump has to return.
+pub spec fn Series.term(self, n: Int) -> Int {
+  require n >= 0
+
+  term_of(@numerator, @denominator, n, @prime)
+}
+
+pub spec fn term_of(p: [Int], q: [Int], n: Int, m: Int) -> Int {
+  opaque
+
+  require n >= 0, m > 0
+  claim 0 <= result < m
+
+  expansion(p, q, n + 1, m)[n]
+}
+
+// Returns the first terms of p / q modulo m, by long division. The constant of q has to be 1.
+pub spec fn expansion(p: [Int], q: [Int], count: Int, m: Int) -> [Int] {
+  require m > 0
+  claim result.size == max(count, 0) and is_reduced(result, m)
+
+  if count <= 0 { return [] }
+  earlier = expansion(p, q, count - 1, m)
+  earlier + [residue(coefficient(p, count - 1) - product_at(q, earlier, count - 1), m)]
 }
 
 // Whether the power series of p / q begins with these terms, modulo m.
