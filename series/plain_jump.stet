@@ -24,6 +24,7 @@ pub fn term(series: Series, index: Nat) -> u64 {
       List.filled_by(q.size, k => if k % 2 == 0 { q[k] } else { modular.negate(q[k], prime) })
     p = List.filled_by(p.size, k => product_coefficient(p, mirrored, 2 * k + parity, prime))
     q = List.filled_by(q.size, k => product_coefficient(q, mirrored, 2 * k, prime))
+    proof products.zeros_add_nothing(last_q, mirrored, 0, 1, q.size)
     proof bostan_mori.halving_drops_bit(index, bit)
     proof bostan_mori.step_keeps_term(last_p, last_q, mirrored, p, q, halved(index, bit), prime)
   }
