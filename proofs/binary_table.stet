@@ -1,5 +1,5 @@
 // What binary_jump.stet's table holds. It has a row for each parity, nibble and value.
-import ../arithmetic/products { coefficient }
+import ../arithmetic/products { coefficient, is_reduced }
 
 // A byte of a row. Its bits are every second coefficient of Q times the row's nibble, modulo 2.
 pub spec fn entry(q: [Int], row: Int, at: Int) -> u8 {
@@ -116,4 +116,84 @@ pub proof fn single_bits_and_zeros_are_done(q: [Int], row: Int, at: Int) {
   claim early_entry(q, row, at, 16, 0) == entry(q, row, at)
 
   cases row % 16
+}
+
+pub spec fn bit_of(byte: u8, bit: Int) -> Int {
+  opaque
+
+  require 0 <= bit < 8
+  claim 0 <= result <= min(byte, 1)
+
+  (byte >> bit) & 1
+}
+
+pub proof fn setting_bit(byte: u8, set: Int, bit: Int) {
+  require 0 <= set < 8, 0 <= bit < 8
+  claim bit_of(byte | (u8(1) << set), bit) == if bit == set { 1 } else { bit_of(byte, bit) }
+}
+
+pub proof fn adding_bits(a: u8, b: u8, bit: Int) {
+  require 0 <= bit < 8
+  claim bit_of(a ^ b, bit) == (bit_of(a, bit) + bit_of(b, bit)) % 2
+}
+
+// The coefficient of x^degree in Q times a nibble, before it's reduced.
+pub spec fn nibble_product(q: [Int], nibble: u8, degree: Int) -> Int {
+  share(q, nibble, degree, 0)
+    + share(q, nibble, degree, 1)
+    + share(q, nibble, degree, 2)
+    + share(q, nibble, degree, 3)
+}
+
+pub spec fn share(q: [Int], nibble: u8, degree: Int, bit: Int) -> Int {
+  require 0 <= bit < 4
+
+  if bit_of(nibble, bit) == 1 { coefficient(q, degree - bit) } else { 0 }
+}
+
+pub proof fn bit_of_entry(q: [Int], row: Int, at: Int, bit: Int) {
+  require row >= 0, 0 <= bit < 8, is_reduced(q, 2)
+
+  spec (nibble, from) = (u8(row % 16), first_degree(row, at))
+  claim bit_of(entry(q, row, at), bit) == nibble_product(q, nibble, from + 2 * bit) % 2
+
+  bytes = shifts(q, from)
+  (a, b) = (only_if(nibble & 1, bytes.0), only_if(nibble & 2, bytes.1))
+  (c, d) = (only_if(nibble & 4, bytes.2), only_if(nibble & 8, bytes.3))
+  prove entry(q, row, at) == a ^ b ^ c ^ d
+  prove bit_of(a ^ b ^ c ^ d, bit)
+      == (bit_of(a, bit) + bit_of(b, bit) + bit_of(c, bit) + bit_of(d, bit)) % 2 by {
+    adding_bits(a, b, bit)
+    adding_bits(a ^ b, c, bit)
+    adding_bits(a ^ b ^ c, d, bit)
+  }
+
+  prove bit_of(a, bit) == share(q, nibble, from + 2 * bit, 0) by {
+    bit_of_packed(q, q.size, from, bit)
+  }
+
+  prove bit_of(b, bit) == share(q, nibble, from + 2 * bit, 1) by {
+    bit_of_packed(q, q.size, from - 1, bit)
+  }
+
+  prove bit_of(c, bit) == share(q, nibble, from + 2 * bit, 2) by {
+    bit_of_packed(q, q.size, from - 2, bit)
+  }
+
+  prove bit_of(d, bit) == share(q, nibble, from + 2 * bit, 3) by {
+    bit_of_packed(q, q.size, from - 3, bit)
+  }
+}
+
+proof fn bit_of_packed(q: [Int], count: Int, from: Int, bit: Int) {
+  require 0 <= bit < 8, is_reduced(q, 2)
+
+  spec degree = from + 2 * bit
+  claim bit_of(packed(q, count, from), bit)
+    == if degree < count { coefficient(q, degree) } else { 0 }
+
+  if count <= 0 { return }
+  bit_of_packed(q, count - 1, from, bit)
+  gap = count - 1 - from
+  if 0 <= gap < 16 { setting_bit(packed(q, count - 1, from), gap / 2, bit) }
 }
