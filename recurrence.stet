@@ -18,7 +18,8 @@ import ./stepping
 import ./wording
 
 // A linear recurrence modulo a prime, together with the terms that it starts from.
-pub type Rule { series: Series, supplied_terms: Size }
+pub type Rule { series: Series, supplied_terms: Size, supplied: ProofOnly<Supplied> }
+  claim rules.starts_with(@series, @supplied.terms)
 
 // The terms as the caller gave them, which only proofs read.
 spec data Supplied { terms: List<Int> }
@@ -103,14 +104,22 @@ fn rule_for(residues: [u64], prime: Modulus, supplied: ProofOnly<Supplied>) -> R
 
   series = berlekamp_massey.shortest_series(residues, prime)
   proof rules.shortest_series_has_shortest_rule(series, supplied.terms, residues)
-  Rule { series, supplied_terms: residues.size }
+  proof rules.starts_with_unreduced(series, supplied.terms, residues)
+  Rule { series, supplied_terms: residues.size, supplied }
 }
 
 // Returns a(index). The time is in proportion to the index's digits. For a rule of order L, it also
 // grows as L^2 below order 80 or modulo 2, and otherwise as about L log L.
 pub fn Rule.term(self, index: Nat) -> Answer {
   claim result.reports(@spare_terms())
+  claim result.value() < @prime()
 
+  // It's what stepping gives. If the jump uses floats, that it's exact is only tested.
+  claim if jump.avoids_floats(@order(), @prime()) or jump.is_exact(@series, index) {
+    result.value() == @stepped_through(index)[index.value()]
+  }
+
+  proof rules.stepping_expands_series(@series, @supplied.terms, index.value())
   @answer(jump.term(@series, index))
 }
 
@@ -161,10 +170,22 @@ Rule is Shown {
 // The list that `coefficients` returns.
 pub spec fn Rule.weights(self) -> [Int] { @series.rule() }
 
-// The rule reproduces every one of these terms, and no shorter rule does.
+// The rule steps from these terms and reproduces every one of them, and no shorter rule does.
 pub spec fn Rule.is_shortest_for(self, terms: [Int]) -> Bool {
-  stepping.reproduces(@weights(), terms, @prime())
+  @supplied.terms == terms
+    and stepping.reproduces(@weights(), terms, @prime())
     and stepping.is_shortest(@weights(), terms, @prime())
+}
+
+// Returns a(0) to a(index), by stepping from the supplied terms.
+pub spec fn Rule.stepped_through(self, index: Nat) -> [Int] {
+  stepping.stepped(@weights(), @supplied.terms, index.value() + 1, @prime())
+}
+
+pub spec fn Answer.value(self) -> Int {
+  match self {
+    :confirmed(value, _) | :unconfirmed(value) => value
+  }
 }
 
 // What the claims say of a rule that was found from this many terms.

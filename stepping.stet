@@ -1,6 +1,6 @@
 // What the public claims mean by a rule, and by stepping along one. It's written from SPEC.md, and
 // uses none of the package's code.
-import ./arithmetic/congruence { congruent }
+import ./arithmetic/congruence { congruent, residue }
 
 // Returns c1 a(n-1) + c2 a(n-2) + ..., before it's reduced.
 pub spec fn predicted(rule: [Int], terms: [Int], n: Int) -> Int {
@@ -17,4 +17,15 @@ pub spec fn is_shortest(rule: [Int], terms: [Int], prime: Int) -> Bool {
   every other: List<u64> {
     if other.size < rule.size { not reproduces(other, terms, prime) }
   }
+}
+
+// Returns the sequence's first terms. The rule gives each one after the few that it starts from.
+pub spec fn stepped(rule: [Int], start: [Int], count: Int, prime: Int) -> [Int] {
+  require prime > 0, rule.size <= start.size
+  claim result.size == max(count, 0) and every term in result { 0 <= term < prime }
+
+  if count <= 0 { return [] }
+  n = count - 1
+  earlier = stepped(rule, start, n, prime)
+  earlier + [residue(if n < rule.size { start[n] } else { predicted(rule, earlier, n) }, prime)]
 }

@@ -8,7 +8,7 @@ import ./vectors { ComplexRow, Row }
 
 // The pairs (a, b) that stand for 0 form a lattice. Subtracting a nearby one reduces a pair.
 pub type Lattice {
-  prime: Modulus,
+  pub readonly prime: Modulus,
   root: u64,                  // s
   pub readonly stretch: F64,  // sqrt(d)
   basis: [Pair; 2],

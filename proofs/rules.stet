@@ -1,8 +1,9 @@
 // Carries what's proved about a series over to rules and terms, as stepping.stet defines them.
 import ../arithmetic/congruence { add_congruences, congruent, multiply_congruences, residue }
 import ../arithmetic/products { partial_product, product_at }
-import ../series/series { Series, fits }
-import ../stepping { is_shortest, predicted, reproduces }
+import ../series/series { Series, expands, fits }
+import ../stepping { is_shortest, predicted, reproduces, stepped }
+import ./expansions
 
 pub spec fn are_residues_of(residues: [Int], terms: [Int], m: Int) -> Bool {
   m > 0
@@ -27,6 +28,55 @@ pub proof fn shortest_series_has_shortest_rule(series: Series, terms: [Int], res
   } by {
     reproduces_if_fits(other, denominator_for(other, prime), terms, residues, prime)
   }
+}
+
+pub spec fn starts_with(series: Series, terms: [Int]) -> Bool {
+  series.order() <= terms.size
+    and expands(series.numerator, series.denominator, terms, series.prime)
+}
+
+pub proof fn starts_with_unreduced(series: Series, terms: [Int], residues: [Int]) {
+  require are_residues_of(residues, terms, series.prime), starts_with(series, residues)
+  claim starts_with(series, terms)
+
+  (q, prime) = (series.denominator, series.prime)
+  prove every n in 0..terms.size {
+    congruent(product_at(q, terms, n), product_at(q, residues, n), prime)
+  } by {
+    products.congruent_factors(q, terms, residues, n, q.size, prime)
+  }
+}
+
+pub proof fn stepping_expands_series(series: Series, start: [Int], last: Int) {
+  require starts_with(series, start), last >= 0
+
+  spec (p, q, prime) = (series.numerator, series.denominator, series.prime)
+  spec terms = stepped(series.rule(), start, last + 1, prime)
+  claim expands(p, q, terms, prime), terms[last] == series.term(last)
+
+  stepping_follows_rule(series.rule(), start, last + 1, prime)
+  rule_has_denominator(series)
+  reproduces_if_fits(series.rule(), q, terms, terms, prime)
+  prove every n in 0..min(p.size, terms.size) {
+    congruent(product_at(q, terms, n), product_at(q, start, n), prime)
+  } by {
+    products.congruent_factors(q, terms, start, n, q.size, prime)
+  }
+
+  expansions.expansion_is_unique(p, q, terms, last, prime)
+}
+
+proof fn stepping_follows_rule(rule: [Int], start: [Int], count: Int, m: Int) {
+  require m > 0, rule.size <= start.size
+
+  spec terms = stepped(rule, start, count, m)
+  claim every n in 0..min(rule.size, count) { terms[n] == residue(start[n], m) }
+  claim reproduces(rule, terms, m)
+
+  if count <= 0 { return }
+  stepping_follows_rule(rule, start, count - 1, m)
+  earlier = stepped(rule, start, count - 1, m)
+  prove every n in rule.size..count { predicted(rule, terms, n) == predicted(rule, earlier, n) }
 }
 
 spec fn is_denominator_of(q: [Int], rule: [Int], m: Int) -> Bool {

@@ -13,6 +13,9 @@ import ./tiny_jump
 import ./wide_jump
 
 pub fn term(series: Series, index: Nat) -> u64 {
+  claim result < series.prime
+  claim if avoids_floats(series.order(), series.prime) { result == series.term(index.value()) }
+
   is_wide = series.prime >= 1 << 32
   match series.order() {
     0 => 0
@@ -26,9 +29,21 @@ pub fn term(series: Series, index: Nat) -> u64 {
   }
 }
 
+// The other jumps are only tested, since the prover can't tell when a product of floats is exact.
+pub spec fn avoids_floats(order: Int, prime: Int) -> Bool {
+  order == 0 or prime == 2 or (order <= 4 and prime >= 1 << 32)
+}
+
+// What's proved of a jump that avoids floats, and is taken as given of the others.
+pub spec fn is_exact(series: Series, index: Nat) -> Bool {
+  term(series, index) == series.term(index.value())
+}
+
 // Picks the smallest of the unrolled jumps that has room for the rule. There's one for every second
 // number of pairs up to 28, and then for 32 and 40, whose code is large.
 fn short_term<pairs>(series: Series, index: Nat) -> u64 {
+  claim result < series.prime
+
   if pairs > 2 {
     if series.order() < 2 * (pairs - max(2, pairs / 2 - 12)) {
       return short_term<pairs - max(2, pairs / 2 - 12)>(series, index)

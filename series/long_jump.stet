@@ -15,6 +15,7 @@ const most_chunks = 8
 
 pub fn term(series: Series, index: Nat) -> u64 {
   require series.prime % 2 == 1
+  claim result < series.prime
 
   size = series.order() + 1
   var rows = leaf_rows
@@ -24,6 +25,8 @@ pub fn term(series: Series, index: Nat) -> u64 {
 }
 
 fn jump<chunks>(series: Series, index: Nat, lattice: Lattice, digits: Digits, rows: Size) -> u64 {
+  claim result < lattice.prime
+
   if chunks > 3 {
     if series.order() < 4 * rows * (chunks - 1) {
       return jump<chunks - 1>(series, index, lattice, digits, rows)

@@ -12,6 +12,7 @@ type Denominator { whole: Padded, low: Padded, high: Padded }
 
 pub fn term<pairs>(series: Series, index: Nat) -> u64 {
   require series.order() < 2 * pairs <= 2 * most_pairs, series.prime < 1 << 32
+  claim result < series.prime
 
   rows = (pairs + 3) / 4
   var p = Padded.zero()

@@ -26,6 +26,7 @@ type Fraction = [Values; 2]
 // This isn't `simd`, so that the vector code isn't inlined into a copy for each size.
 pub fn term<pairs>(series: Series, index: Nat) -> u64 {
   require series.order() < 2 * pairs <= 2 * most_pairs, series.prime >= 1 << 32
+  claim result < series.prime
 
   rows = (pairs + 3) / 4
   reducer = Reducer(series.prime)
