@@ -11,6 +11,7 @@ import ./arithmetic/congruence
 import ./arithmetic/modular { Modulus }
 import ./arithmetic/primes
 import ./proofs/rules
+import ./proofs/running_sums
 import ./series/berlekamp_massey
 import ./series/jump
 import ./series/series { Series }
@@ -126,8 +127,18 @@ pub fn Rule.term(self, index: Nat) -> Answer {
 // Returns a(0) + a(1) + ... + a(index), in about the time that one term takes.
 pub fn Rule.sum_through(self, index: Nat) -> Answer {
   claim result.reports(@spare_terms())
+  claim result.value() < @prime()
 
-  @answer(jump.term(@series.running_sums(), index))
+  // It's what adding up the stepped terms gives. The jump is along a rule that's one longer.
+  claim if jump.avoids_floats(@order() + 1, @prime())
+      or jump.is_exact(@series.running_sums(), index) {
+    result.value() == congruence.residue(@stepped_through(index).sum(), @prime())
+  }
+
+  sums = @series.running_sums()
+  proof rules.stepping_expands_series(@series, @supplied.terms, index.value())
+  proof running_sums.terms_are_sums(sums, @series, @stepped_through(index))
+  @answer(jump.term(sums, index))
 }
 
 fn Rule.answer(self, value: u64) -> Answer {

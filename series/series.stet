@@ -1,7 +1,7 @@
 // A sequence that follows a linear rule, held as a fraction of two polynomials.
 import ../arithmetic/congruence { congruent, residue }
 import ../arithmetic/modular { Modulus }
-import ../arithmetic/products { coefficient, is_reduced, product_at }
+import ../arithmetic/products { coefficient, is_combination, is_reduced, product_at }
 
 // Term n is the coefficient of x^n in the power series of numerator / denominator. The rule
 // a(n) = c1 a(n-1) + c2 a(n-2) + ... has the denominator 1 - c1 x - c2 x^2 - ..., and the numerator
@@ -33,14 +33,33 @@ fn row_of(polynomial: [u64], number: Size) -> [u64; 8] {
 // Returns the series whose term n is the sum of this one's terms 0 to n. That's this one divided by
 // 1 - x, which needs no division of residues, and so works for every rule.
 pub fn Series.running_sums(self) -> Series {
+  claim result.accumulates(self)
+
   var numerator = copy @numerator, denominator = copy @denominator
   numerator.push(0)
   denominator.push(0)
   for degree, value in @denominator {
+    invariant denominator[0] == 1
+    invariant every k in 1..degree + 1 {
+      denominator[k] == residue(coefficient(@denominator, k) - @denominator[k - 1], @prime)
+    }
+
+    invariant every k in degree + 1..denominator.size {
+      denominator[k] == coefficient(@denominator, k)
+    }
+
+    proof congruence.subtracting_residue(denominator[degree + 1], value, @prime)
     denominator[degree + 1] = modular.subtract(denominator[degree + 1], value, @prime)
   }
 
   Series { numerator, denominator, prime: @prime }
+}
+
+// Whether this series is the other one divided by 1 - x.
+pub spec fn Series.accumulates(self, other: Series) -> Bool {
+  @prime == other.prime
+    and @numerator == other.numerator + [0]
+    and is_combination(@denominator, other.denominator, other.denominator, 1, 1, @prime)
 }
 
 // What every jump has to return.
