@@ -11,6 +11,12 @@ import ./vectors { Row, lanes }
 // there.
 pub const most_pairs = 40
 
+// A float holds every whole number up to this.
+const exact_limit = 1 << 53
+
+// Whether the longest sum of products stays exact, if their factors are at most a and b.
+pub spec fn sums_fit(a: Int, b: Int) -> Bool { 2 * most_pairs * a * b <= exact_limit }
+
 // A polynomial with a row of zeros at each end, so that a window can reach past its coefficients.
 pub type Padded { values: [F64; 2 * most_pairs + 2 * lanes] = [0.0; 2 * most_pairs + 2 * lanes] }
 

@@ -1,17 +1,25 @@
 // The jump that jump.stet describes, for a short rule modulo a prime below 2^32.
 //
 // A residue is a float from about -p/2 to p/2. Each of Q's is split into its low 16 bits and the
-// rest, so that a sum of products accumulates exactly in two floats, and is reduced only once. A
-// sum has at most 80 products, each of at most 2^31 times 2^15, so it stays below 2^53.
+// rest, so that a sum of products accumulates exactly in two floats, and is reduced only once.
 import big { Nat }
 import ../arithmetic/halving { Padded, most_pairs }
 import ../arithmetic/vectors { Row, lanes }
 import ./series { Series }
 
+// Each of Q's residues is split at this.
+const base = 65_536
+
 type Denominator { whole: Padded, low: Padded, high: Padded }
 
 pub fn term<pairs>(series: Series, index: Nat) -> u64 {
   require series.order() < 2 * pairs <= 2 * most_pairs, series.prime < 1 << 32
+
+  // Neither part's sums outgrow a float, as long as `reduce` keeps to its limit.
+  spec largest = largest_residue(Int(series.prime))
+  proved require halving.sums_fit(largest, base / 2)
+  proved require halving.sums_fit(largest, largest.ceil_div(base))
+
   claim result < series.prime
 
   rows = (pairs + 3) / 4
@@ -52,13 +60,17 @@ simd fn load(series: Series, rows: Size, edit p: Padded, edit q: Denominator) {
   }
 }
 
+// The limit on what `reduce` returns, which is only tested. A sum is below 2^69, and is rounded
+// twice on the way to its quotient.
+fn largest_residue(prime: Int) -> Int { prime / 2 + (1 << 17) }
+
 // The quotient is only an estimate, but its multiple of the prime is subtracted exactly.
 inline fn reduce(high: Row, low: Row, prime: F64) -> Row {
   high.minus((high + low).scaled_to_whole(1.0 / prime), Row.of(prime)) + low
 }
 
 inline fn Denominator.set(edit self, row: Size, residues: Row) {
-  rounded = residues.rounded_to(65_536.0)
+  rounded = residues.rounded_to(F64(base))
   @whole.set(row, residues)
   @high.set(row, rounded)
   @low.set(row, residues - rounded)

@@ -26,6 +26,10 @@ type Fraction = [Values; 2]
 // This isn't `simd`, so that the vector code isn't inlined into a copy for each size.
 pub fn term<pairs>(series: Series, index: Nat) -> u64 {
   require series.order() < 2 * pairs <= 2 * most_pairs, series.prime >= 1 << 32
+
+  // No sum outgrows a float, as long as `reduce` keeps to its limits.
+  proved require halving.sums_fit(largest_value(series.prime), largest_value(series.prime))
+
   claim result < series.prime
 
   rows = (pairs + 3) / 4
@@ -73,8 +77,16 @@ inline fn interpolate(values: Values, row: Size) -> Digits<5> {
   [d0, d1, d2, (-d1).plus(twice_odd, Row.of(0.5)), d4]
 }
 
+fn digit_bits_for(prime: u64) -> Size { (prime.bit_width() - 1).ceil_div(3) }
+
+// The limits on what `reduce` stores, which are only tested. The lower digits are at most half the
+// base. The sums' lowest digit is never divided by the prime, and adds about 20 to the top one.
+fn largest_top_digit(prime: u64) -> Int { Int(prime >> (2 * digit_bits_for(prime) + 1)) + 32 }
+
+fn largest_value(prime: u64) -> Int { largest_top_digit(prime) + (3 << digit_bits_for(prime)) }
+
 fn Reducer.new(prime: u64) -> Reducer {
-  digit_bits = (prime.bit_width() - 1).ceil_div(3)
+  digit_bits = digit_bits_for(prime)
   Reducer {
     prime,
     digit_bits,
