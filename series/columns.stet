@@ -12,10 +12,8 @@
 import ../arithmetic/lattice { Lattice, Pairs }
 import ../arithmetic/vectors { Base, Complex, ComplexRow }
 import ./blocks
+import ./digits { Digits }
 import ./series { Series }
-
-// How the coefficients are split, so that the transform's rounding errors can't change a sum.
-pub data Digits { count: Size, base: Base }
 
 pub type Columns<chunks> {
   lattice: Lattice,

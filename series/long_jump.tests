@@ -53,15 +53,3 @@ test "sums are exact when all the coefficients are the same large pair" {
   // With no odd powers, Q(-x) is Q(x), and all the products have one sign.
   expect_same_as_plain(series_by(2047, prime, at => if at % 2 == 0 { largest } else { 0 }), 4094)
 }
-
-fn digit_count(prime: u64, size: Size) -> Int { digits_for(Lattice(prime), size, size / 32).count }
-
-test digit_count {
-  1_000_000_007, 2048                 => 1
-  1_000_000_007, 1 << 20              => 2
-  (1 << 61) - 1, 2048                 => 2
-  18_446_744_073_709_551_557, 2048    => 2
-  18_446_744_073_709_551_557, 4096    => 3
-  18_446_702_126_965_312_199, 2048    => 3
-  18_446_702_126_965_312_199, 1 << 30 => 29
-}
