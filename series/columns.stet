@@ -85,14 +85,17 @@ fn row_of(series: Series, row: Size) -> [u64; 8] {
 // Turns the products' blocks into the next fraction's.
 pub simd fn Columns.reduce(edit self, edit values: [ComplexRow]) {
   for column in 0..@rows / 2 {
-    // The places are added from the highest down, by Horner's rule.
-    var carry = 0.0
-    for place in reverse 0..2 * @digits.count - 1 {
-      @gather(values[place * @rows / 2 + column..], carry)
-      carry = @digits.base.value
-    }
-
+    @gather_places(column, values)
     @spread(column, edit values)
+  }
+}
+
+// The places are added from the highest down, by Horner's rule.
+inline fn Columns.gather_places(edit self, column: Size, values: [ComplexRow]) {
+  var carry = 0.0
+  for place in reverse 0..2 * @digits.count - 1 {
+    @gather(values[place * @rows / 2 + column..], carry)
+    carry = @digits.base.value
   }
 }
 

@@ -1,5 +1,5 @@
 // How a long rule's coefficients are split, so that the transform's rounding errors can't change a
-// sum. The bounds here were worked out by hand, and are only tested.
+// sum. The bounds here were worked out by hand, and columns.tests tries them on real steps.
 import ../arithmetic/lattice { Lattice, reducible_bits }
 import ../arithmetic/vectors { Base }
 
@@ -7,8 +7,7 @@ pub data Digits { count: Size, base: Base }
 
 // Returns the fewest digits that keep every sum exact, whatever the coefficients are.
 pub fn digits_for(lattice: Lattice, size: Size, rows: Size) -> Digits {
-  claim result.largest_error(lattice, size, rows) < 0.5
-  claim result.largest_unreduced(lattice, size) < 1.0.ldexp(reducible_bits)
+  claim result.are_enough(lattice, size, rows)
 
   bits = (lattice.radius() / half_diagonal(lattice)).log2()
   for count in 1..=64 {
@@ -18,6 +17,11 @@ pub fn digits_for(lattice: Lattice, size: Size, rows: Size) -> Digits {
   }
 
   panic("digits of one bit are enough for an order of a billion, which would take years to find")
+}
+
+pub spec fn Digits.are_enough(self, lattice: Lattice, size: Size, rows: Size) -> Bool {
+  @largest_error(lattice, size, rows) < 0.5
+    and @largest_unreduced(lattice, size) < 1.0.ldexp(reducible_bits)
 }
 
 // The error in a product's coefficient is at most the two polynomials' Euclidean lengths times the

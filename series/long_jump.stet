@@ -25,6 +25,8 @@ pub fn term(series: Series, index: Nat) -> u64 {
 }
 
 fn jump<chunks>(series: Series, index: Nat, lattice: Lattice, digits: Digits, rows: Size) -> u64 {
+  proved require series.order() < 4 * rows * chunks
+  proved require digits.are_enough(lattice, series.order() + 1, rows)
   claim result < lattice.prime
 
   if chunks > 3 {
