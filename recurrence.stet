@@ -52,7 +52,7 @@ pub fn find(terms: [Int], prime: u64) -> Rule fails NotPrime {
   claim if congruence.is_prime(prime) { succeeds }
   claim if succeeds { result.is_shortest_for(terms) }
   claim if succeeds {
-    result.prime() == prime and result.counts_spare_terms_of(terms.size)
+    result.prime() == prime and result.counts_spare_terms_of(terms)
   }
 
   modulus = checked_prime(prime)
@@ -69,7 +69,7 @@ pub fn find_unsigned(terms: [u64], prime: u64) -> Rule fails NotPrime {
   claim if congruence.is_prime(prime) { succeeds }
   claim if succeeds { result.is_shortest_for(terms) }
   claim if succeeds {
-    result.prime() == prime and result.counts_spare_terms_of(terms.size)
+    result.prime() == prime and result.counts_spare_terms_of(terms)
   }
 
   modulus = checked_prime(prime)
@@ -78,18 +78,19 @@ pub fn find_unsigned(terms: [u64], prime: u64) -> Rule fails NotPrime {
 
 // Like `find`, for exact terms of any size.
 pub fn find_big(terms: [Integer], prime: u64) -> Rule fails NotPrime {
+  spec values = terms.map(term => term.value())
   claim fails == not primes.is_prime(prime)
   claim if congruence.is_prime(prime) { succeeds }
-  claim if succeeds { result.is_shortest_for(terms.map(term => term.value())) }
+  claim if succeeds { result.is_shortest_for(values) }
   claim if succeeds {
-    result.prime() == prime and result.counts_spare_terms_of(terms.size)
+    result.prime() == prime and result.counts_spare_terms_of(values)
   }
 
   modulus = checked_prime(prime)
   rule_for(
     terms.map(term => modular.reduce_big(term, modulus)),
     modulus,
-    proof_only(Supplied { terms: terms.map(term => term.value()) }),
+    proof_only(Supplied { terms: values }),
   )
 }
 
@@ -101,10 +102,11 @@ fn checked_prime(modulus: u64) -> Modulus {
 fn rule_for(residues: [u64], prime: Modulus, supplied: ProofOnly<Supplied>) -> Rule {
   proved require rules.are_residues_of(residues, supplied.terms, prime),
     prime == 2 or prime % 2 == 1
-  claim result.is_shortest_for(supplied.terms)
+  claim result.is_shortest_for(supplied.terms), result.counts_spare_terms_of(supplied.terms)
 
   series = berlekamp_massey.shortest_series(residues, prime)
   proof rules.shortest_series_has_shortest_rule(series, supplied.terms, residues)
+  proof rules.spare_terms_are_predicted(series, supplied.terms, residues)
   proof rules.starts_with_unreduced(series, supplied.terms, residues)
   Rule { series, supplied_terms: residues.size, supplied }
 }
@@ -199,10 +201,12 @@ pub spec fn Answer.value(self) -> Int {
   }
 }
 
-// What the claims say of a rule that was found from this many terms.
-pub spec fn Rule.counts_spare_terms_of(self, supplied: Int) -> Bool {
-  if supplied > 2 * @order() {
-    @is_confirmed() and @spare_terms() == supplied - 2 * @order()
+// The spare terms are those after twice the rule's order, and the terms before them predict them.
+pub spec fn Rule.counts_spare_terms_of(self, terms: [Int]) -> Bool {
+  if terms.size > 2 * @order() {
+    @is_confirmed()
+      and @spare_terms() == terms.size - 2 * @order()
+      and stepping.are_predicted_from(terms, terms.size - @spare_terms(), @order(), @prime())
   } else {
     not @is_confirmed() and @spare_terms() == 0
   }

@@ -19,6 +19,15 @@ pub spec fn is_shortest(rule: [Int], terms: [Int], prime: Int) -> Bool {
   }
 }
 
+// Whether the first `seen` terms predict the rest, by every rule up to this order that fits them.
+pub spec fn are_predicted_from(terms: [Int], seen: Int, order: Int, prime: Int) -> Bool {
+  0 <= seen <= terms.size and every rule: List<u64> {
+    if rule.size <= order and reproduces(rule, terms[..seen], prime) {
+      reproduces(rule, terms, prime)
+    }
+  }
+}
+
 // Returns the sequence's first terms. The rule gives each one after the few that it starts from.
 pub spec fn stepped(rule: [Int], start: [Int], count: Int, prime: Int) -> [Int] {
   require prime > 0, rule.size <= start.size

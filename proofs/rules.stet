@@ -4,6 +4,7 @@ import ../arithmetic/products { partial_product, product_at }
 import ../series/series { Series, expands, fits }
 import ../stepping { is_shortest, predicted, reproduces, stepped }
 import ./expansions
+import ./massey
 
 pub spec fn are_residues_of(residues: [Int], terms: [Int], m: Int) -> Bool {
   m > 0
@@ -26,7 +27,39 @@ pub proof fn shortest_series_has_shortest_rule(series: Series, terms: [Int], res
   prove every other: List<u64> {
     if other.size < series.order() { not reproduces(other, terms, prime) }
   } by {
-    reproduces_if_fits(other, denominator_for(other, prime), terms, residues, prime)
+    shorter = denominator_for(other, prime)
+    prove not fits(shorter, residues, residues.size, prime)
+    reproduces_if_fits(other, shorter, terms, residues, prime)
+  }
+}
+
+pub proof fn spare_terms_are_predicted(series: Series, terms: [Int], residues: [Int]) {
+  spec (order, prime) = (series.order(), series.prime)
+  spec seen = min(2 * order, terms.size)
+
+  require are_residues_of(residues, terms, prime),
+    fits(series.denominator, residues, terms.size, prime)
+
+  claim stepping.are_predicted_from(terms, seen, order, prime)
+
+  prove every rule: List<u64> {
+    if rule.size <= order and reproduces(rule, terms[..seen], prime) {
+      reproduces(rule, terms, prime)
+    }
+  } by {
+    q = denominator_for(rule, prime)
+    prove every n in rule.size..seen {
+      predicted(rule, terms[..seen], n) == predicted(rule, terms, n)
+    }
+
+    reproduces_if_fits(rule, q, terms, residues, prime)
+    prove every count in seen..terms.size + 1 { fits(q, residues, count, prime) } by {
+      if count > seen {
+        massey.rules_keep_agreeing(series.denominator, q, residues, count - 1, prime)
+      }
+    }
+
+    prove fits(q, residues, terms.size, prime)
   }
 }
 
@@ -103,9 +136,7 @@ proof fn rule_has_denominator(series: Series) {
 
 proof fn reproduces_if_fits(rule: [Int], q: [Int], terms: [Int], residues: [Int], m: Int) {
   require is_denominator_of(q, rule, m), are_residues_of(residues, terms, m)
-  claim reproduces(rule, terms, m) == fits(q, residues, residues.size, m)
-
-  prove every n in rule.size..terms.size {
+  claim every n in rule.size..terms.size {
     congruent(terms[n], predicted(rule, terms, n), m) == congruent(product_at(q, residues, n), 0, m)
   } by {
     prediction = predicted(rule, terms, n)

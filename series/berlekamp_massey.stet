@@ -2,7 +2,8 @@
 import ../arithmetic/congruence { add_congruences, congruent, scale_congruence }
 import ../arithmetic/modular { Modulus }
 import ../arithmetic/polynomials { product_coefficient, subtract_multiple }
-import ../arithmetic/products { coefficient, is_combination, is_reduced, product, product_at }
+import ../arithmetic/products { is_combination, is_reduced, product_at }
+import ../proofs/massey
 import ./series { Series, expands, fits }
 
 // The denominator as it was before the order last grew, and the term that it then got wrong.
@@ -120,9 +121,6 @@ proof fn correction_fits(
   }
 }
 
-// Massey's theorem. If one rule first goes wrong at term n and another doesn't, their orders add up
-// to more than n. Otherwise the terms times both denominators would have a coefficient that's 0 if
-// they're multiplied in one order, and the mistake if they're multiplied in the other.
 proof fn mistake_needs_longer_rule(right: [Int], outgrown: Outgrown, terms: [Int], m: Int) {
   require m >= 2,
     fits(right, terms, terms.size, m),
@@ -133,19 +131,6 @@ proof fn mistake_needs_longer_rule(right: [Int], outgrown: Outgrown, terms: [Int
   (wrong, n) = (outgrown.denominator, outgrown.failed_at)
   if right.size + wrong.size >= n + 3 { return }
 
-  prove every i in 0..wrong.size { congruent(coefficient(product(right, terms), n - i), 0, m) } by {
-    products.coefficient_of_product(right, terms, n - i)
-  }
-
-  products.multiples_add_nothing(wrong, product(right, terms), n, 0, wrong.size, m)
-
-  prove every i in 1..right.size { congruent(coefficient(product(wrong, terms), n - i), 0, m) } by {
-    products.coefficient_of_product(wrong, terms, n - i)
-  }
-
-  products.multiples_add_nothing(right, product(wrong, terms), n, 1, right.size, m)
-  products.coefficient_of_product(wrong, terms, n)
-
-  products.factors_swap(right, wrong, terms, n)
+  massey.rules_keep_agreeing(right, wrong, terms, n, m)
   scale_congruence(outgrown.inverse_discrepancy, product_at(wrong, terms, n), 0, m)
 }
