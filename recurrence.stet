@@ -50,6 +50,8 @@ NotPrime is Shown {
 pub fn find(terms: [Int], prime: u64) -> Rule fails NotPrime {
   claim fails == not primes.is_prime(prime)
   claim if congruence.is_prime(prime) { succeeds }
+  claim never panics except [berlekamp_massey.composite_got_through]
+  claim terminates
   claim if succeeds { result.is_shortest_for(terms) }
   claim if succeeds {
     result.prime() == prime and result.counts_spare_terms_of(terms)
@@ -67,6 +69,8 @@ pub fn find(terms: [Int], prime: u64) -> Rule fails NotPrime {
 pub fn find_unsigned(terms: [u64], prime: u64) -> Rule fails NotPrime {
   claim fails == not primes.is_prime(prime)
   claim if congruence.is_prime(prime) { succeeds }
+  claim never panics except [berlekamp_massey.composite_got_through]
+  claim terminates
   claim if succeeds { result.is_shortest_for(terms) }
   claim if succeeds {
     result.prime() == prime and result.counts_spare_terms_of(terms)
@@ -81,6 +85,8 @@ pub fn find_big(terms: [Integer], prime: u64) -> Rule fails NotPrime {
   spec values = terms.map(term => term.value())
   claim fails == not primes.is_prime(prime)
   claim if congruence.is_prime(prime) { succeeds }
+  claim never panics except [berlekamp_massey.composite_got_through]
+  claim terminates
   claim if succeeds { result.is_shortest_for(values) }
   claim if succeeds {
     result.prime() == prime and result.counts_spare_terms_of(values)

@@ -52,7 +52,7 @@ pub fn shortest_series(terms: [u64], prime: Modulus) -> Series {
       swap(edit outgrown.denominator, edit previous)
       outgrown.failed_at = at
       outgrown.inverse_discrepancy =
-        modular.inverse(discrepancy, prime) else panic("the modulus is prime")
+        modular.inverse(discrepancy, prime) else composite_got_through(prime)
       prove outgrown.denominator == before
       proof scale_congruence(
         outgrown.inverse_discrepancy,
@@ -72,6 +72,13 @@ pub fn shortest_series(terms: [u64], prime: Modulus) -> Series {
   order = denominator.size - 1
   numerator = List.filled_by(order, at => product_coefficient(denominator, terms, at, prime))
   Series { numerator, denominator, prime }
+}
+
+// Only a modulus that isn't prime leaves a residue without an inverse.
+pub fn composite_got_through(modulus: Modulus) -> never {
+  proved require not congruence.is_prime(modulus)
+
+  panic("{modulus} passed for a prime")
 }
 
 spec fn Outgrown.is_true_of(self, terms: [Int], m: Int) -> Bool {

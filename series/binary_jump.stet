@@ -23,6 +23,7 @@ type Products { bytes: List<u8>, size: Size }
 pub simd fn term(series: Series, index: Nat) -> u64 {
   require series.prime == 2, series.order() > 0
   claim result == series.term(index.value())
+  claim never panics
 
   q = series.denominator
   table = Products(q)

@@ -11,6 +11,7 @@ import ./series { Series, term_of }
 pub fn term<order>(series: Series, index: Nat) -> u64 {
   require series.order() == order, order > 0
   claim result == series.term(index.value())
+  claim never panics
 
   prime = series.prime
   var p = [u64(0); order], q = [u64(0); order + 1]
