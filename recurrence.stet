@@ -164,10 +164,6 @@ pub fn Rule.coefficients(self) -> List<u64> {
   claim result == @weights()
   claim result.size == @order() and result.all(coefficient => coefficient < @prime())
 
-  prove every value in @series.denominator {
-    modular.negate(value, @series.prime) == congruence.residue(-Int(value), @series.prime)
-  }
-
   @series.denominator[1..].map(coefficient => modular.negate(coefficient, @series.prime))
 }
 

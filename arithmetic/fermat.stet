@@ -78,7 +78,6 @@ proof fn inner_terms_vanish(a: Int, prime: Int, count: Int) {
   if k == 0 { return }
   inner_terms_vanish(a, prime, k)
   choose_has_factor(prime, k)
-  differ_by_multiple(k * choose(prime, k), 0, choose(prime - 1, k - 1), prime)
   cancel(k, choose(prime, k), 0, prime)
   scale_congruence(a.power(k), choose(prime, k), 0, prime)
   add_congruences(expansion(a, prime, k), 1, choose(prime, k) * a.power(k), 0, prime)

@@ -16,7 +16,6 @@ pub fn negate(a: u64, modulus: Modulus) -> u64 {
   require a < modulus
   claim result == residue(-Int(a), modulus)
 
-  proof congruence.subtracting_residue(0, a, modulus)
   subtract(0, a, modulus)
 }
 
@@ -123,9 +122,9 @@ pub fn reduce_big(number: Integer, modulus: Modulus) -> u64 {
   limbs = number.magnitude.limbs
   var rest: u64 = 0
   for at in reverse 0..limbs.size {
+    // This is long division, from the top limb down.
     invariant rest == big.limbs_value(limbs[at..]) % modulus
 
-    proof leading_words_can_be_reduced(big.limbs_value(limbs[at + 1..]), limbs[at], modulus)
     rest = remainder(rest, limbs[at], modulus)
   }
 
@@ -197,7 +196,6 @@ proof fn squaring_keeps_power(product: Int, base: Int, exponent: Int, m: Int) {
   power_of_sum(base, half, half)
   power_of_remainder(base * base, half, m)
   exact = if exponent % 2 == 1 { product * base } else { product }
-  prove exact * (base * base).power(half) == product * base.power(exponent)
   congruence.multiply_congruences(
     next,
     exact,

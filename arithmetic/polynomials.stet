@@ -51,9 +51,6 @@ pub simd fn subtract_multiple(edit a: [u64], b: [u64], scale: u64, prime: Modulu
   if prime < 1 << 32 {
     ratio = low_half((scale << 32) / prime)
     for i in 0..a.size {
-      invariant every k in 0..i { a[k] == residue((old a)[k] - scale * b[k], prime) }
-      invariant every k in i..a.size { a[k] == (old a)[k] }
-
       proof congruence.subtracting_residue(a[i], scale * b[i], prime)
       a[i] = difference(a[i], shoup_product(b[i], scale, ratio, prime), prime)
     }
@@ -69,9 +66,6 @@ pub simd fn subtract_multiple(edit a: [u64], b: [u64], scale: u64, prime: Modulu
     )
     proof wrapping_keeps_ratio(shifted, word_inverse(prime), 1, prime)
     for i in 0..a.size {
-      invariant every k in 0..i { a[k] == residue((old a)[k] - scale * b[k], prime) }
-      invariant every k in i..a.size { a[k] == (old a)[k] }
-
       product = montgomery_product(b[i], shifted, ratio, prime)
       proof {
         congruence.scale_congruence(b[i], shifted, scale * (1 << 64), prime)
@@ -89,11 +83,9 @@ inline fn shoup_product(x: u64, scale: u64, ratio: u64, prime: u64) -> u64 {
   proved require x < prime < 1 << 32, scale < prime, ratio == scale * (1 << 32) / prime
   claim result == residue(scale * x, prime)
 
-  prove ratio < 1 << 32
   quotient = (low_half(x) * ratio) >> 32
   proof shoup_estimate(x, scale, ratio, quotient, prime)
   product = low_half(x) * low_half(scale) -% quotient * low_half(prime)
-  prove product == scale * x - quotient * prime
   proof congruence.differ_by_multiple(scale * x, product, quotient, prime)
   proof congruence.differ_by_multiple(product, product - prime, 1, prime)
   if product < prime { product } else { product - prime }
@@ -106,7 +98,6 @@ inline fn montgomery_product(x: u64, y: u64, ratio: u64, prime: u64) -> u64 {
 
   // The two products have the same low word, so only their high words are subtracted.
   times = x *% ratio
-  proof wrapping_keeps_ratio(x, ratio, y, prime)
   spec gap = x.mul_high(y) - times.mul_high(prime)
   prove x.mul_high(y) < prime and times.mul_high(prime) < prime
   proof congruence.differ_by_multiple(x * y, gap * (1 << 64), times, prime)
@@ -131,6 +122,7 @@ fn word_inverse(odd: u64) -> u64 {
 
   var inverse: u64 = odd
   for step in 0..5 {
+    // This many of the low bits are right.
     invariant congruent(inverse * odd, 1, 1 << min(3 << step, 64))
 
     proof newton_step(odd, inverse, step)
@@ -145,12 +137,7 @@ proof fn newton_step(odd: u64, inverse: u64, step: Int) {
   claim congruent(inverse *% (2 -% odd *% inverse) * odd, 1, 1 << min(6 << step, 64))
 
   factor = 2 -% odd *% inverse
-  exact = inverse * odd * (2 - odd * inverse)
-  congruence.add_congruences(2, 2, odd *% inverse, odd * inverse, 1 << 64)
-  prove congruent(factor, 2 - odd * inverse, 1 << 64)
-  congruence.scale_congruence(odd, factor, 2 - odd * inverse, 1 << 64)
   wrapping_keeps_ratio(inverse, factor, odd * (2 - odd * inverse), odd)
-  prove congruent((inverse *% factor) * odd, exact, 1 << 64)
   error_is_squared(
     inverse * odd,
     (inverse *% factor) * odd,
@@ -167,7 +154,6 @@ proof fn error_is_squared(before: Int, after: Int, known: Int, wanted: Int, word
 
   error = congruence.quotient(before, known)
   wraps = congruence.quotient(after, word) - congruence.quotient(before * (2 - before), word)
-  prove after == 1 - error * error * (known * known) + wraps * word
   times = wraps * (word / wanted) - error * error * (known * known / wanted)
   congruence.differ_by_multiple(after, 1, times, wanted)
 }
@@ -184,9 +170,6 @@ proof fn shoup_estimate(x: Int, scale: Int, ratio: Int, quotient: Int, prime: In
 proof fn wrapping_keeps_ratio(x: u64, ratio: u64, y: Int, prime: Int) {
   require congruent(ratio * prime, y, 1 << 64)
   claim congruent((x *% ratio) * prime, x * y, 1 << 64)
-
-  congruence.scale_congruence(prime, x *% ratio, x * ratio, 1 << 64)
-  congruence.scale_congruence(x, ratio * prime, y, 1 << 64)
 }
 
 // If the prime has an inverse modulo 2^64, then 2^64 has one modulo the prime.
@@ -195,7 +178,6 @@ proof fn cancel_shift(x: Int, y: Int, inverse: Int, prime: Int) {
   claim congruent(x, y, prime)
 
   undo = -congruence.quotient(inverse * prime, 1 << 64)
-  prove undo * (1 << 64) + inverse * prime == 1
   congruence.scale_congruence(undo, x * (1 << 64), y * (1 << 64), prime)
   congruence.differ_by_multiple(x, undo * (x * (1 << 64)), x * inverse, prime)
   congruence.differ_by_multiple(y, undo * (y * (1 << 64)), y * inverse, prime)

@@ -55,7 +55,6 @@ fn is_strong_probable_prime(number: Modulus, base: u64) -> Bool {
     invariant root == residue(Int(base).power(exponent), number)
     invariant not passes(number, base, exponent)
 
-    prove odd_part * (1 << (squarings + 1)) == 2 * exponent
     proof doubling_still_passes(number, base, odd_part, squarings + 1, twos)
     if root == number - 1 { return true }
     proof squaring_doubles_exponent(base, exponent, number)
@@ -78,10 +77,7 @@ proof fn doubling_still_passes(number: Int, base: Int, odd: Int, fewer: Int, mor
   require number >= 2, odd > 0, 0 <= fewer <= more
   claim if passes(number, base, odd * (1 << fewer)) { passes(number, base, odd * (1 << more)) }
 
-  if fewer < more {
-    doubling_still_passes(number, base, odd, fewer, more - 1)
-    prove odd * (1 << more) == 2 * (odd * (1 << (more - 1)))
-  }
+  if fewer < more { doubling_still_passes(number, base, odd, fewer, more - 1) }
 }
 
 proof fn squaring_doubles_exponent(base: Int, exponent: Int, m: Int) {
@@ -112,8 +108,4 @@ proof fn prime_passes(prime: Int, base: Int, exponent: Int) {
 proof fn even_number_fails(number: Int) {
   require number >= 2, number % 2 == 0
   claim not passes(number, 2, number - 1)
-
-  half = Int(2).power(number - 2)
-  prove residue(2 * half, number)
-    == 2 * (half - congruence.quotient(2 * half, number) * (number / 2))
 }

@@ -108,8 +108,6 @@ pub spec fn product(a: [Int], b: [Int]) -> [Int] {
 
 pub proof fn coefficient_of_product(a: [Int], b: [Int], degree: Int) {
   claim coefficient(product(a, b), degree) == product_at(a, b, degree)
-
-  if degree < 0 or degree >= a.size + b.size { zeros_add_nothing(a, b, degree, 0, a.size) }
 }
 
 // a (b c) is b (a c). Each is the sum of a table of products, by rows or by columns.
@@ -117,7 +115,6 @@ pub proof fn factors_swap(a: [Int], b: [Int], c: [Int], n: Int) {
   claim product_at(a, product(b, c), n) == product_at(b, product(a, c), n)
 
   table_is_product(a, b, c, n, a.size)
-  table_is_product(b, a, c, n, b.size)
   table_transposes(a, b, c, n, a.size, b.size)
 }
 
@@ -127,7 +124,6 @@ pub proof fn commutes(a: [Int], b: [Int], n: Int) {
 
   factors_swap(a, b, [1], n)
   one_changes_nothing(a, b, n, a.size)
-  one_changes_nothing(b, a, n, b.size)
 }
 
 proof fn one_changes_nothing(a: [Int], b: [Int], n: Int, count: Int) {
@@ -143,8 +139,6 @@ proof fn one_changes_nothing(a: [Int], b: [Int], n: Int, count: Int) {
   } else {
     zeros_add_nothing(b, [1], degree, 0, b.size)
   }
-
-  prove product_at(b, [1], degree) == coefficient(b, degree)
 }
 
 // The sum of a[i] b[j] c[n - i - j], for each row i and column j.

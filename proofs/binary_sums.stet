@@ -39,23 +39,11 @@ pub proof fn packing_sets_one_bit(byte: u8, p: [Int], at: Int, degree: Int) {
 
   spec next = if at == degree / 8 { byte | (u8(p[degree]) << (degree % 8)) } else { byte }
   claim is_byte_of(next, p[..degree + 1], at)
-
-  prove every bit in 0..8 {
-    bit_of(next, bit) == coefficient(p[..degree + 1], 8 * at + bit)
-  } by {
-    binary_table.setting_bit(byte, degree % 8, bit)
-  }
 }
 
 pub proof fn sum_starts_at_zero(p: [Int], q: [Int], parity: Int, at: Int, count: Int) {
   require parity >= 0, count == 0 or 0 < count <= 16 * at + 1 - q.size
   claim is_partial_sum(0, p, q, parity, at, count)
-
-  prove every bit in 0..8 {
-    partial_product(p, q, 16 * at + 2 * bit + parity, count) == 0
-  } by {
-    products.zeros_add_nothing(p, q, 16 * at + 2 * bit + parity, 0, count)
-  }
 }
 
 // Whether these are four of the polynomial's coefficients, from this degree on.
@@ -71,8 +59,6 @@ pub proof fn piece_has_nibble(piece: u16, low: u8, high: u8, p: [Int], at: Int, 
   value = u8((piece >> (4 * nibble)) & 15)
   prove every bit in 0..4 {
     bit_of(value, bit) == bit_of(if nibble < 2 { low } else { high }, nibble % 2 * 4 + bit)
-  } by {
-    cases nibble, bit
   }
 }
 
@@ -90,15 +76,11 @@ pub proof fn row_adds_nibble(sum: u8, p: [Int], q: [Int], row: Int, at: Int, pie
       == 0
   } by {
     n = 16 * at + 2 * bit + parity
-    prove first_degree(row, at - piece) + 2 * bit == n - count
     prove every i in 0..4 {
       partial_product(p, q, n, count + i + 1)
         == partial_product(p, q, n, count + i) + binary_table.share(q, u8(row % 16), n - count, i)
     }
 
-    prove partial_product(p, q, n, count + 4)
-      == partial_product(p, q, n, count) + binary_table.nibble_product(q, u8(row % 16), n - count)
-    prove (partial_product(p, q, n, count) - bit_of(sum, bit)) % 2 == 0
     binary_table.bit_of_entry(q, row, at - piece, bit)
     binary_table.adding_bits(sum, added, bit)
   }
@@ -115,8 +97,6 @@ pub proof fn sum_is_complete(sum: u8, p: [Int], q: [Int], parity: Int, at: Int, 
     n = 2 * (8 * at + bit) + parity
     products.zeros_add_nothing(p, q, n, min(count, p.size), max(count, p.size))
     prove (product_at(p, q, n) - bit_of(sum, bit)) % 2 == 0
-    prove congruence.residue(product_at(p, q, n), 2) == bit_of(sum, bit)
-    if 8 * at + bit >= p.size { products.zeros_add_nothing(p, q, n, 0, p.size) }
   }
 }
 
@@ -128,8 +108,6 @@ pub proof fn step_keeps_term(p: [Int], q: [Int], n: Int) {
     other_products_pair_up(q, k, k)
     products.zeros_add_nothing(q, q, 2 * k, min(2 * k + 1, q.size), max(2 * k + 1, q.size))
   }
-
-  prove congruent(1, -1, 2)
 
   bostan_mori.step_keeps_term(p, q, q, next_numerator(p, q, n % 2), q, n, 2)
 }

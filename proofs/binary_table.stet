@@ -81,8 +81,6 @@ pub proof fn coefficient_sets_one_bit(q: [Int], row: Int, at: Int, power: Int, d
   spec is_set = row == own_row and at == half / 8 and q[degree] == 1
   claim early_entry(q, row, at, power, degree + 1)
     == if is_set { before | (u8(1) << (half % 8)) } else { before }
-
-  cases power % 4
 }
 
 pub proof fn rows_add_up(q: [Int], first: Int, value: Int, lowest: Int, at: Int) {
@@ -95,12 +93,7 @@ pub proof fn rows_add_up(q: [Int], first: Int, value: Int, lowest: Int, at: Int)
     == entry(q, first + lowest, at) ^ entry(q, first + value - lowest, at)
 
   (low, rest) = (u8(lowest), u8(value - lowest))
-  prove u8(value) == low ^ rest by { cases lowest }
-  prove every other in 0..16 {
-    entry(q, first + other, at) == chosen(u8(other), shifts(q, first_degree(first, at)))
-  }
-
-  prove entry(q, first + (value - lowest), at) == chosen(rest, shifts(q, first_degree(first, at)))
+  prove u8(value) == low ^ rest
 
   choices_add_up(low, rest, shifts(q, first_degree(first, at)))
 }
@@ -114,8 +107,6 @@ pub proof fn single_bits_and_zeros_are_done(q: [Int], row: Int, at: Int) {
 
   about early_entry(q, row, at, 16, 0)
   claim early_entry(q, row, at, 16, 0) == entry(q, row, at)
-
-  cases row % 16
 }
 
 pub spec fn bit_of(byte: u8, bit: Int) -> Int {
@@ -125,11 +116,6 @@ pub spec fn bit_of(byte: u8, bit: Int) -> Int {
   claim 0 <= result <= min(byte, 1)
 
   (byte >> bit) & 1
-}
-
-pub proof fn setting_bit(byte: u8, set: Int, bit: Int) {
-  require 0 <= set < 8, 0 <= bit < 8
-  claim bit_of(byte | (u8(1) << set), bit) == if bit == set { 1 } else { bit_of(byte, bit) }
 }
 
 pub proof fn adding_bits(a: u8, b: u8, bit: Int) {
@@ -160,13 +146,8 @@ pub proof fn bit_of_entry(q: [Int], row: Int, at: Int, bit: Int) {
   bytes = shifts(q, from)
   (a, b) = (only_if(nibble & 1, bytes.0), only_if(nibble & 2, bytes.1))
   (c, d) = (only_if(nibble & 4, bytes.2), only_if(nibble & 8, bytes.3))
-  prove entry(q, row, at) == a ^ b ^ c ^ d
   prove bit_of(a ^ b ^ c ^ d, bit)
-      == (bit_of(a, bit) + bit_of(b, bit) + bit_of(c, bit) + bit_of(d, bit)) % 2 by {
-    adding_bits(a, b, bit)
-    adding_bits(a ^ b, c, bit)
-    adding_bits(a ^ b ^ c, d, bit)
-  }
+    == (bit_of(a, bit) + bit_of(b, bit) + bit_of(c, bit) + bit_of(d, bit)) % 2
 
   prove bit_of(a, bit) == share(q, nibble, from + 2 * bit, 0) by {
     bit_of_packed(q, q.size, from, bit)
@@ -194,6 +175,4 @@ proof fn bit_of_packed(q: [Int], count: Int, from: Int, bit: Int) {
 
   if count <= 0 { return }
   bit_of_packed(q, count - 1, from, bit)
-  gap = count - 1 - from
-  if 0 <= gap < 16 { setting_bit(packed(q, count - 1, from), gap / 2, bit) }
 }

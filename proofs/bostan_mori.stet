@@ -17,8 +17,6 @@ pub spec fn halved(index: Nat, times: Int) -> Int {
 pub proof fn halving_drops_bit(index: Nat, bit: Int) {
   require bit >= 0
   claim halved(index, bit + 1) == halved(index, bit) / 2
-
-  big.division_by_product(index.value(), big.power(2, bit), 2)
 }
 
 // Whether `mirrored` is Q(-x), modulo m.
@@ -67,8 +65,6 @@ pub proof fn step_keeps_term(
 pub proof fn first_term_is_constant(p: [Int], q: [Int], m: Int) {
   require 0 <= coefficient(p, 0) < m
   claim term_of(p, q, 0, m) == coefficient(p, 0)
-
-  products.zeros_add_nothing(q, expansion(p, q, 0, m), 0, 0, q.size)
 }
 
 proof fn both_sides_can_be_multiplied(
@@ -84,6 +80,8 @@ proof fn both_sides_can_be_multiplied(
 
   commutes(product(factor, q), terms, n)
   products.factors_swap(terms, factor, q, n)
+
+  // The terms times Q are P, as far as they go.
   prove every i in 0..n + 1 {
     congruent(coefficient(product(terms, q), i), coefficient(p, i), m)
   } by {
@@ -92,7 +90,6 @@ proof fn both_sides_can_be_multiplied(
   }
 
   products.congruent_factors(factor, product(terms, q), p, n, factor.size, m)
-  commutes(factor, p, n)
 }
 
 // Q(x) Q(-x) has only even powers, so its product with the terms never mixes their parities.
@@ -122,10 +119,7 @@ proof fn only_kept_terms_count(
   only_kept_terms_count(q, mirrored, next_q, terms, kept, n, i, m)
 
   term = coefficient(terms, n - 2 * i)
-  prove term == coefficient(kept, n / 2 - i)
-  coefficient_of_product(mirrored, q, 2 * i)
   commutes(mirrored, q, 2 * i)
-  scale_congruence(term, next_q[i], coefficient(both, 2 * i), m)
   add_congruences(
     partial_product(next_q, kept, n / 2, i),
     partial_product(both, terms, n, 2 * i),
@@ -133,14 +127,8 @@ proof fn only_kept_terms_count(
     term * coefficient(both, 2 * i),
     m,
   )
-  prove congruent(
-    partial_product(next_q, kept, n / 2, count),
-    partial_product(both, terms, n, 2 * i + 1),
-    m,
-  )
 
   skipped = coefficient(terms, n - 2 * i - 1)
-  coefficient_of_product(mirrored, q, 2 * i + 1)
   odd_powers_cancel(q, mirrored, 2 * i + 1, m)
   scale_congruence(skipped, coefficient(both, 2 * i + 1), 0, m)
   add_congruences(
@@ -164,6 +152,5 @@ proof fn odd_powers_cancel(q: [Int], mirrored: [Int], n: Int, m: Int) {
   }
 
   commutes(exact, q, n)
-  commutes(mirrored, q, n)
   products.congruent_factors(q, mirrored, exact, n, q.size, m)
 }

@@ -11,7 +11,6 @@ pub proof fn expansion_expands(p: [Int], q: [Int], count: Int, m: Int) {
   terms = expansion(p, q, count, m)
   prove every n in 0..count { congruent(product_at(q, terms, n), coefficient(p, n), m) } by {
     earlier_terms_stay(p, q, n + 1, count, m)
-    earlier_terms_stay(p, q, n, count, m)
     latest_term_splits_off(q, terms, n, q.size)
     rest = product_at(q, terms[..n], n)
     add_congruences(terms[n], coefficient(p, n) - rest, rest, rest, m)
@@ -23,7 +22,6 @@ pub proof fn expansion_is_unique(p: [Int], q: [Int], terms: [Int], n: Int, m: In
   claim terms[..n + 1] == expansion(p, q, n + 1, m), terms[n] == term_of(p, q, n, m)
 
   if n > 0 { expansion_is_unique(p, q, terms, n - 1, m) }
-  prove terms[..n] == expansion(p, q, n, m)
   latest_term_splits_off(q, terms, n, q.size)
   rest = product_at(q, terms[..n], n)
   add_congruences(terms[n] + rest, coefficient(p, n), rest, rest, m)

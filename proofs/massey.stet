@@ -11,18 +11,19 @@ pub proof fn rules_keep_agreeing(right: [Int], other: [Int], terms: [Int], n: In
   require (right.size - 1) + (other.size - 1) <= n
   claim congruent(product_at(other, terms, n), 0, m)
 
+  // The right rule makes no mistake in the terms that the other reads.
   prove every i in 0..other.size { congruent(coefficient(product(right, terms), n - i), 0, m) } by {
     products.coefficient_of_product(right, terms, n - i)
   }
 
   products.multiples_add_nothing(other, product(right, terms), n, 0, other.size, m)
 
+  // The other makes none before term n.
   prove every i in 1..right.size { congruent(coefficient(product(other, terms), n - i), 0, m) } by {
     products.coefficient_of_product(other, terms, n - i)
   }
 
   products.multiples_add_nothing(right, product(other, terms), n, 1, right.size, m)
-  products.coefficient_of_product(other, terms, n)
 
   products.factors_swap(right, other, terms, n)
 }

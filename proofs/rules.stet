@@ -22,7 +22,6 @@ pub proof fn shortest_series_has_shortest_rule(series: Series, terms: [Int], res
 
   claim reproduces(series.rule(), terms, prime), is_shortest(series.rule(), terms, prime)
 
-  rule_has_denominator(series)
   reproduces_if_fits(series.rule(), q, terms, residues, prime)
   prove every other: List<u64> {
     if other.size < series.order() { not reproduces(other, terms, prime) }
@@ -58,8 +57,6 @@ pub proof fn spare_terms_are_predicted(series: Series, terms: [Int], residues: [
         massey.rules_keep_agreeing(series.denominator, q, residues, count - 1, prime)
       }
     }
-
-    prove fits(q, residues, terms.size, prime)
   }
 }
 
@@ -88,7 +85,6 @@ pub proof fn stepping_expands_series(series: Series, start: [Int], last: Int) {
   claim expands(p, q, terms, prime), terms[last] == series.term(last)
 
   stepping_follows_rule(series.rule(), start, last + 1, prime)
-  rule_has_denominator(series)
   reproduces_if_fits(series.rule(), q, terms, terms, prime)
   prove every n in 0..min(p.size, terms.size) {
     congruent(product_at(q, terms, n), product_at(q, start, n), prime)
@@ -123,15 +119,6 @@ spec fn denominator_for(rule: [u64], m: u64) -> [u64] {
   claim is_denominator_of(result, rule, m)
 
   [u64(1)] + rule.map(weight => u64(residue(-Int(weight), m)))
-}
-
-proof fn rule_has_denominator(series: Series) {
-  claim is_denominator_of(series.denominator, series.rule(), series.prime)
-
-  (q, rule) = (series.denominator, series.rule())
-  prove every i in 0..rule.size { congruent(q[i + 1], -rule[i], series.prime) } by {
-    add_congruences(0, 0, rule[i], -Int(q[i + 1]), series.prime)
-  }
 }
 
 proof fn reproduces_if_fits(rule: [Int], q: [Int], terms: [Int], residues: [Int], m: Int) {

@@ -46,14 +46,12 @@ pub fn shortest_series(terms: [u64], prime: Modulus) -> Series {
 
     scale = modular.multiply(discrepancy, outgrown.inverse_discrepancy, prime)
     subtract_multiple(edit denominator[start..end], outgrown.denominator, scale, prime)
-    prove is_combination(denominator, before, outgrown.denominator, scale, start, prime)
     proof correction_fits(denominator, before, outgrown, scale, terms, at, prime)
     if grows {
       swap(edit outgrown.denominator, edit previous)
       outgrown.failed_at = at
       outgrown.inverse_discrepancy =
         modular.inverse(discrepancy, prime) else composite_got_through(prime)
-      prove outgrown.denominator == before
       proof scale_congruence(
         outgrown.inverse_discrepancy,
         discrepancy,

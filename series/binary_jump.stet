@@ -156,8 +156,6 @@ fn Products.new(q: [u64]) -> Products {
   size = (q.size + 15).ceil_div(16)
   var table = Products { bytes: List.filled(width + rows * (size + width), u8(0)), size }
   for power in 0..16 {
-    invariant table.size == size and table.holds((row, at) => early_entry(q, row, at, power, 0))
-
     for degree, bit in q {
       invariant table.size == size
         and table.holds((row, at) => early_entry(q, row, at, power, degree))
@@ -177,12 +175,10 @@ fn Products.new(q: [u64]) -> Products {
 
   // Each other value's product is the sum of those for its lowest bit and for the rest.
   for to in 0..rows {
-    invariant table.size == size and table.is_filled_before(q, to, 0)
-
     if to % 16 == 0 { continue }
     lowest = 1 << (to % 16).trailing_zeros()
     first = to - to % 16
-    prove [1, 2, 4, 8].has(lowest) and to % 16 / lowest % 2 == 1 by { cases to % 16 }
+    prove [1, 2, 4, 8].has(lowest) and to % 16 / lowest % 2 == 1
     for at in 0..size {
       invariant table.size == size and table.is_filled_before(q, to, at)
 
