@@ -64,13 +64,28 @@ Finding a rule (Berlekamp-Massey) takes time in proportion to the terms times th
 The unrolled vector code adds about 5 MB to a program's file on x86-64, of which a run loads a few hundred KB. Most of it is for processors without AVX2, on which a jump is far slower.
 
 ## What's proved, and what's tested
-Proved, for calls that return:
-- A rule is unconfirmed exactly when the supplied terms number at most twice its order, and otherwise the rest are counted as its spare terms. Every term and sum carries its rule's mark and count.
-- The scalar word arithmetic is exact: subtracting and multiplying two residues, reducing a sum of products, and adding to one that has overflowed fewer than 2^64 - 1 times. The vector loops and the floats, which do most of the work, are only tested.
+The claims are on the calls in recurrence.stet, and stepping.stet defines their words.
 
-Only tested, mostly against the plain versions in tests/plain.tests and series/scalar.tests:
-- The rule reproduces every supplied term, and no shorter rule does. That's compared with Gaussian elimination, on every short sequence modulo 2, 3 and 5, and on random ones for primes up to 2^64.
-- A jump or a running sum gives what stepping gives, at every order up to 259 and at some up to 8,191. Indexes of up to 1,000 digits are compared with a second method or with closed forms.
-- No float's rounding changes an answer. The sizes of the digits come from worst-case bounds, which are worked out by hand in the comments, and the code is also tried on the largest products.
-- The spare terms are predicted by the terms before them.
-- Primes are accepted, and other moduli are refused.
+Proved of `find`, `find_unsigned` and `find_big`, for any terms:
+- The rule reproduces every supplied term, and no shorter rule does. Its coefficients are below the prime.
+- A rule is unconfirmed exactly when the supplied terms number at most twice its order, and otherwise the rest are counted as its spare terms. Every rule as short that fits the terms before those predicts them.
+- No prime is refused, and with a prime the call returns, unless memory runs out.
+- Any modulus that's accepted is a prime up to 37, or has passed the Miller-Rabin test for each of the published bases. That no composite number below 2^64 passes them all is taken from the papers named in arithmetic/primes.stet.
+
+Proved of `term` and `sum_through`, for any index, if the call returns:
+- The value is below the prime, and carries its rule's mark and count.
+- It's exactly what stepping gives, or what adding up the stepped terms gives, **where the jump uses no floats**. That's every rule modulo 2, any term of a rule of order 0, and for a prime above 2^32, terms up to order 4 and sums up to order 3.
+
+**Every other jump uses floats, and that its answer is right is only tested.** That includes every rule of order 1 or more modulo 1,000,000,007. The prover can't tell when a product of floats is exact, so these proofs stop short:
+
+| Jump | Proved | Only tested |
+|-|-|-|
+| All three below | If it gives what series/plain_jump.stet gives, then the term or the sum is what stepping gives. | That it does, and that it returns |
+| narrow_jump, wide_jump | The longest sum of the largest products is at most 2^53 units, for the limits that they state on a reduced residue. | That the sums are exact up to there, and that reducing the largest is exact and keeps to those limits, for the smallest and largest prime of each width |
+| long_jump | The transform has room for the rule. Its digits meet the stated bounds on rounding errors and on carries, which are checked on every call, as they're chosen. | The bounds themselves, which were worked out by hand. Tests compare them with real digits, roots of unity and rounding errors, on large coefficients at orders up to 65,535. |
+
+The public calls are also tested against plain versions that use none of the package's code:
+- Rules are compared with Gaussian elimination, on every short sequence modulo 2, 3 and 5, and on random ones for primes up to 2^64.
+- Terms and sums are compared with stepping, at every order up to 259 and at some up to 8,191. Indexes of up to 1,000 digits are compared with a second method or with closed forms, and each kind of jump is taken 30,000 digits along a sequence that repeats.
+
+How a rule or an answer is printed is only tested.

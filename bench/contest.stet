@@ -1,4 +1,4 @@
-// Times the load in TICKET.md, a contest's batch of sequences, as an ordinary caller would run it.
+// Times a contest's batch of sequences, as an ordinary caller would run it.
 //
 //     stet build bench/contest.stet -o tmp/contest && tmp/contest [ROUNDS]
 //
