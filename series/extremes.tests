@@ -4,6 +4,7 @@ import ../arithmetic/lattice { Lattice, Pairs }
 import ../arithmetic/primes
 import ../arithmetic/vectors { Row }
 import ./digits { Digits }
+import ./series { Series }
 
 // The smallest and the largest prime of each width, from 3 on.
 pub const edge_primes: List<u64> = find_edge_primes()
@@ -29,6 +30,18 @@ fn find_edge_primes() -> List<u64> {
 pub fn up_to(limit: Int, edit rng: random.Rng) -> Int {
   gap = rng.below(if rng.below(4) == 0 { limit + 1 } else { min(limit + 1, 16) })
   if rng.below(2) == 0 { limit - gap } else { gap - limit }
+}
+
+// Returns a series that fills one row, with residues near 0, half the prime and the prime.
+pub fn one_row_series(prime: u64, edit rng: random.Rng) -> Series {
+  numerator = List.filled_by(7, _ => edge_residue(prime, edit rng))
+  denominator = List.filled_by(8, at => if at == 0 { 1 } else { edge_residue(prime, edit rng) })
+  Series { numerator, denominator, prime }
+}
+
+fn edge_residue(prime: u64, edit rng: random.Rng) -> u64 {
+  half = Int(prime / 2)
+  u64((i128(rng.below(2) * half) + up_to(half, edit rng)).floor_mod(prime))
 }
 
 pub fn whole(value: F64) -> i128 {

@@ -61,6 +61,25 @@ test "no sum is rounded when every product is as large as it can be" {
   }
 }
 
+// A residue just under the prime is only small once it's been made negative. An odd one is used, so
+// that its sums need every bit.
+test "no sum is rounded when the numerator and the denominator are large in different ways" {
+  prime = each(primes)
+  (near_prime, near_half) = (prime - 2, with_largest_digits(prime))
+  order = 2 * most_pairs - 1
+  for (top, bottom) in [(near_prime, near_half), (near_half, near_prime)] {
+    for odd_coefficient in [bottom, (prime - bottom) % prime] {
+      var denominator = List.filled(order + 1, bottom)
+      for degree in 1..order + 1 by 2 { denominator[degree] = odd_coefficient }
+      denominator[0] = 1
+
+      series = Series { numerator: List.filled(order, top), denominator, prime }
+      expect_same_as_plain(series, 1000)
+      expect_same_as_plain(series, 1001)
+    }
+  }
+}
+
 test "modulo 2, it agrees at each end of a piece and of a vector" {
   order = each(15, 16, 17, 255, 256, 257, 497, 512, 513, 1100)
   var rng = random.new(u64(order))

@@ -1,5 +1,18 @@
 import random
-import ./extremes { edge_primes, up_to, whole }
+import ./extremes { edge_primes, one_row_series, up_to, whole }
+
+test "a jump starts from residues that the bounds allow" (seed: u64) {
+  var rng = random.new(seed)
+  var p = Padded.zero()
+  var q = Denominator { whole: Padded.zero(), low: Padded.zero(), high: Padded.zero() }
+  for prime in edge_primes.filter(prime => prime < 1 << 32) {
+    load(one_row_series(prime, edit rng), 1, edit p, edit q)
+    for lane in 0..lanes {
+      expect p.coefficient(lane).abs() <= largest_residue(Int(prime))
+      expect q.whole.coefficient(lane).abs() <= largest_residue(Int(prime))
+    }
+  }
+}
 
 test "the largest sums are reduced exactly, to residues that the bounds allow" (seed: u64) {
   var rng = random.new(seed)

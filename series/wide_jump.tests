@@ -1,6 +1,6 @@
 import random
 import ../arithmetic/modular
-import ./extremes { edge_primes, up_to, whole }
+import ./extremes { edge_primes, one_row_series, up_to, whole }
 
 fn Reducer.digit_limits(self) -> [Int; 3] {
   half = 1 << (@digit_bits - 1)
@@ -21,6 +21,18 @@ fn Reducer.expect_in_bounds(self, values: Values, lane: Size) {
 
   digits = [at_points[0], at_points[1] - at_points[0] - at_points[4], at_points[4]]
   for place, limit in @digit_limits() { expect digits[place].abs() <= limit }
+}
+
+test "a jump starts from digits that the bounds allow" (seed: u64) {
+  var rng = random.new(seed)
+  var fraction = [[Padded.zero(); points]; 2]
+  for prime in edge_primes.filter(prime => prime >= 1 << 32) {
+    reducer = Reducer(prime)
+    reducer.load(one_row_series(prime, edit rng), 1, edit fraction)
+    for values in fraction {
+      for lane in 0..lanes { reducer.expect_in_bounds(values, lane) }
+    }
+  }
 }
 
 test "the largest sums are reduced exactly, to digits that the bounds allow" (seed: u64) {
