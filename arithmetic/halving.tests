@@ -10,6 +10,9 @@ fn exact(a: [Int], b: [Int], degree: Size) -> Int {
   sum
 }
 
+// Comparing only as floats would round the right answer too.
+fn expect_exactly(sum: F64, right: Int) { expect sum == F64(right) and sum.to_int() == right }
+
 fn padded(coefficients: [Int]) -> Padded {
   var polynomial = Padded.zero()
   for at, value in coefficients { polynomial.values[lanes + at] = F64(value) }
@@ -30,13 +33,13 @@ fn expect_exact_sums<pairs>(even: Int, odd: Int, edit rng: random.Rng) {
 
   bottom = denominator<pairs>(padded(q), padded(q))
   for k in 0..room {
-    expect bottom[k / lanes].lanes[k % lanes] == F64(exact(q, q, 2 * k))
+    expect_exactly(bottom[k / lanes].lanes[k % lanes], exact(q, q, 2 * k))
   }
 
   for parity in 0..2 {
     top = numerator<pairs>(reversed, padded(q), parity)
     for at in 0..room {
-      expect top[at / lanes].lanes[at % lanes] == F64(exact(p, q, 2 * (room - 1 - at) + parity))
+      expect_exactly(top[at / lanes].lanes[at % lanes], exact(p, q, 2 * (room - 1 - at) + parity))
     }
   }
 
@@ -48,4 +51,10 @@ test "at every size, every sum is exact right up to the limit" (seed: u64) {
   for (even, odd) in [(1, 1), (1, 0), (0, 1), (-1, 1)] {
     expect_exact_sums<most_pairs>(even, odd, edit rng)
   }
+}
+
+// The jumps' proofs rest on `sums_fit`, so it mustn't allow more than the test above has tried.
+test "sums are said to fit up to that limit, and no further" {
+  largest = (exact_limit / (2 * most_pairs)).isqrt()
+  claim sums_fit(largest, largest) and not sums_fit(largest + 1, largest + 1)
 }
