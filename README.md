@@ -38,7 +38,7 @@ demo/main.stet solves a whole problem, the domino tilings of a board of 8 by 10^
 
 An index is a `big.Nat` of any length. `Nat.parse_decimal(digits)` reads one of up to 5,000 digits, and gives none for a longer one unless you pass a larger `max_digits`. A term or a sum comes back as `:confirmed(value, spare_terms)` or `:unconfirmed(value)`, with a value from 0 to p - 1.
 
-It takes 2L terms to settle a rule of order L, and the spare terms are those after them. With none, the rule is a guess, and others as short may fit too. A spare term is evidence and not proof: a random one fits by chance one time in p, so a small prime needs many.
+It takes 2L terms to settle a rule of order L, and the spare terms are those after them. With none, the rule is a guess, and others as short may fit too. A spare term is evidence and not proof: a random one fits by chance one time in p, so a small prime needs many. Modulo 2, about a third of all lists of 101 random terms come back as confirmed.
 
 ## Speed
 These are for an index of 1,000 digits, on one core of a Xeon with AVX-512 (bench/main.stet). With only AVX2, a jump takes about twice as long.
@@ -63,6 +63,8 @@ Finding a rule (Berlekamp-Massey) takes time in proportion to the terms times th
 
 The unrolled vector code adds about 5 MB to a program's file on x86-64, of which a run loads a few hundred KB. Most of it is for processors without AVX2, on which a jump is far slower.
 
+Wasm and JavaScript give the same answers, but have to emulate the fused multiply-add that the floats rely on. With `stet build` and node, the jumps in the first table take hundreds of times as long in Wasm, and thousands in JavaScript: about 3 s and 40 s at order 500 modulo 1,000,000,007.
+
 ## What's proved, and what's tested
 The claims are on the calls in recurrence.stet, and stepping.stet defines their words.
 
@@ -70,7 +72,7 @@ Proved of `find`, `find_unsigned` and `find_big`, for any terms:
 - The rule reproduces every supplied term, and no shorter rule does. Its coefficients are below the prime.
 - A rule is unconfirmed exactly when the supplied terms number at most twice its order, and otherwise the rest are counted as its spare terms. Every rule as short that fits the terms before those predicts them.
 - No prime is refused, and with a prime the call returns, unless memory runs out.
-- Any modulus that's accepted is a prime up to 37, or has passed the Miller-Rabin test for each of the published bases. That no composite number below 2^64 passes them all is taken from the papers named in arithmetic/primes.stet.
+- Any modulus that's accepted is a prime up to 37, or has passed the Miller-Rabin test for the bases 2, 3, 5 and 7, and from 3,215,031,751 on, for every prime base up to 37. That no composite number below 2^64 gets through that is taken from the papers named in arithmetic/primes.stet.
 
 Proved of `term` and `sum_through`, for any index, if the call returns:
 - The value is below the prime, and carries its rule's mark and count.
@@ -81,7 +83,7 @@ Proved of `term` and `sum_through`, for any index, if the call returns:
 | Jump | Proved | Only tested |
 |-|-|-|
 | All three below | If it gives what series/plain_jump.stet gives, then the term or the sum is what stepping gives. | That it does, and that it returns |
-| narrow_jump, wide_jump | The longest sum of the largest products is at most 2^53 units, for the limits that they state on a reduced residue. | That the sums are exact up to there, and that reducing the largest is exact and keeps to those limits, for the smallest and largest prime of each width |
+| narrow_jump, wide_jump | The longest sum of the largest products is at most 2^53 units, for the limits that they state on a reduced residue. | That the sums are exact up to there, that a jump starts within those limits, and that reducing the largest sums is exact and keeps to them, for the smallest and largest prime of each width |
 | long_jump | The transform has room for the rule. Its digits meet the stated bounds on rounding errors and on carries, which are checked on every call, as they're chosen. | The bounds themselves, which were worked out by hand. Tests compare them with real digits, roots of unity and rounding errors, on large coefficients at orders up to 65,535. |
 
 The public calls are also tested against plain versions that use none of the package's code:
