@@ -121,10 +121,10 @@ fn rule_for(residues: [u64], prime: Modulus, supplied: ProofOnly<Supplied>) -> R
 // grows as L^2 below order 80 or modulo 2, and otherwise as about L log L.
 pub fn Rule.term(self, index: Nat) -> Answer {
   claim result.reports(@spare_terms())
-  claim result.value() < @prime()
+  claim result.value() < @modulus()
 
   // It's what stepping gives. If the jump uses floats, that it's exact is only tested.
-  claim if jump.avoids_floats(@order(), @prime()) or jump.is_exact(@series, index) {
+  claim if jump.avoids_floats(@order(), @modulus()) or jump.is_exact(@series, index) {
     result.value() == @stepped_through(index)[index.value()]
   }
 
@@ -135,12 +135,12 @@ pub fn Rule.term(self, index: Nat) -> Answer {
 // Returns a(0) + a(1) + ... + a(index), in about the time that one term takes.
 pub fn Rule.sum_through(self, index: Nat) -> Answer {
   claim result.reports(@spare_terms())
-  claim result.value() < @prime()
+  claim result.value() < @modulus()
 
   // It's what adding up the stepped terms gives. The jump is along a rule that's one longer.
-  claim if jump.avoids_floats(@order() + 1, @prime())
+  claim if jump.avoids_floats(@order() + 1, @modulus())
       or jump.is_exact(@series.running_sums(), index) {
-    result.value() == congruence.residue(@stepped_through(index).sum(), @prime())
+    result.value() == congruence.residue(@stepped_through(index).sum(), @modulus())
   }
 
   sums = @series.running_sums()
@@ -153,7 +153,10 @@ fn Rule.answer(self, value: u64) -> Answer {
   if @is_confirmed() { :confirmed(value, @spare_terms()) } else { :unconfirmed(value) }
 }
 
-pub fn Rule.prime(self) -> u64 { @series.prime }
+pub fn Rule.modulus(self) -> u64 { @series.modulus }
+
+// Another name for `modulus`, which suits a rule that was found modulo a prime.
+pub fn Rule.prime(self) -> u64 { @modulus() }
 
 // How many earlier terms each term is made from. The rule holds from this index on.
 pub fn Rule.order(self) -> Size { @series.order() }
@@ -162,9 +165,9 @@ pub fn Rule.order(self) -> Size { @series.order() }
 // in zeros if the sequence begins with terms that don't affect the rest.
 pub fn Rule.coefficients(self) -> List<u64> {
   claim result == @weights()
-  claim result.size == @order() and result.all(coefficient => coefficient < @prime())
+  claim result.size == @order() and result.all(coefficient => coefficient < @modulus())
 
-  @series.denominator[1..].map(coefficient => modular.negate(coefficient, @series.prime))
+  @series.denominator[1..].map(coefficient => modular.negate(coefficient, @series.modulus))
 }
 
 // How many of the supplied terms confirmed the rule. It takes twice its order to settle a rule, so
@@ -177,8 +180,8 @@ pub fn Rule.is_confirmed(self) -> Bool { @spare_terms() > 0 }
 // Shows the rule as "a(n) = 2 a(n-1) - a(n-3) mod 101 for n >= 3, confirmed by 4 spare terms".
 Rule is Shown {
   fn text(self) -> Text {
-    formula = wording.formula(@coefficients(), @prime())
-    "a(n) = {formula} mod {@prime()} for n >= {@order()}, {wording.confirmation(@spare_terms())}"
+    formula = wording.formula(@coefficients(), @modulus())
+    "a(n) = {formula} mod {@modulus()} for n >= {@order()}, {wording.confirmation(@spare_terms())}"
   }
 }
 
@@ -188,13 +191,13 @@ pub spec fn Rule.weights(self) -> [Int] { @series.rule() }
 // The rule steps from these terms and reproduces every one of them, and no shorter rule does.
 pub spec fn Rule.is_shortest_for(self, terms: [Int]) -> Bool {
   @supplied.terms == terms
-    and stepping.reproduces(@weights(), terms, @prime())
-    and stepping.is_shortest(@weights(), terms, @prime())
+    and stepping.reproduces(@weights(), terms, @modulus())
+    and stepping.is_shortest(@weights(), terms, @modulus())
 }
 
 // Returns a(0) to a(index), by stepping from the supplied terms.
 pub spec fn Rule.stepped_through(self, index: Nat) -> [Int] {
-  stepping.stepped(@weights(), @supplied.terms, index.value() + 1, @prime())
+  stepping.stepped(@weights(), @supplied.terms, index.value() + 1, @modulus())
 }
 
 pub spec fn Answer.value(self) -> Int {
@@ -208,7 +211,7 @@ pub spec fn Rule.counts_spare_terms_of(self, terms: [Int]) -> Bool {
   if terms.size > 2 * @order() {
     @is_confirmed()
       and @spare_terms() == terms.size - 2 * @order()
-      and stepping.are_predicted_from(terms, terms.size - @spare_terms(), @order(), @prime())
+      and stepping.are_predicted_from(terms, terms.size - @spare_terms(), @order(), @modulus())
   } else {
     not @is_confirmed() and @spare_terms() == 0
   }

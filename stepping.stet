@@ -9,32 +9,32 @@ pub spec fn predicted(rule: [Int], terms: [Int], n: Int) -> Int {
   range_list(0, rule.size).sum(back => rule[back] * terms[n - 1 - back])
 }
 
-pub spec fn reproduces(rule: [Int], terms: [Int], prime: Int) -> Bool {
-  every n in rule.size..terms.size { congruent(terms[n], predicted(rule, terms, n), prime) }
+pub spec fn reproduces(rule: [Int], terms: [Int], modulus: Int) -> Bool {
+  every n in rule.size..terms.size { congruent(terms[n], predicted(rule, terms, n), modulus) }
 }
 
-pub spec fn is_shortest(rule: [Int], terms: [Int], prime: Int) -> Bool {
+pub spec fn is_shortest(rule: [Int], terms: [Int], modulus: Int) -> Bool {
   every other: List<u64> {
-    if other.size < rule.size { not reproduces(other, terms, prime) }
+    if other.size < rule.size { not reproduces(other, terms, modulus) }
   }
 }
 
 // Whether the first `seen` terms predict the rest, by every rule up to this order that fits them.
-pub spec fn are_predicted_from(terms: [Int], seen: Int, order: Int, prime: Int) -> Bool {
+pub spec fn are_predicted_from(terms: [Int], seen: Int, order: Int, modulus: Int) -> Bool {
   0 <= seen <= terms.size and every rule: List<u64> {
-    if rule.size <= order and reproduces(rule, terms[..seen], prime) {
-      reproduces(rule, terms, prime)
+    if rule.size <= order and reproduces(rule, terms[..seen], modulus) {
+      reproduces(rule, terms, modulus)
     }
   }
 }
 
 // Returns the sequence's first terms. The rule gives each one after the few that it starts from.
-pub spec fn stepped(rule: [Int], start: [Int], count: Int, prime: Int) -> [Int] {
-  require prime > 0, rule.size <= start.size
-  claim result.size == max(count, 0) and every term in result { 0 <= term < prime }
+pub spec fn stepped(rule: [Int], start: [Int], count: Int, modulus: Int) -> [Int] {
+  require modulus > 0, rule.size <= start.size
+  claim result.size == max(count, 0) and every term in result { 0 <= term < modulus }
 
   if count <= 0 { return [] }
   n = count - 1
-  earlier = stepped(rule, start, n, prime)
-  earlier + [residue(if n < rule.size { start[n] } else { predicted(rule, earlier, n) }, prime)]
+  earlier = stepped(rule, start, n, modulus)
+  earlier + [residue(if n < rule.size { start[n] } else { predicted(rule, earlier, n) }, modulus)]
 }

@@ -8,7 +8,7 @@ import ./vectors { ComplexRow, Row }
 
 // The pairs (a, b) that stand for 0 form a lattice. Subtracting a nearby one reduces a pair.
 pub type Lattice {
-  pub readonly prime: Modulus,
+  pub readonly modulus: Modulus,
   root: u64,                  // s
   pub readonly stretch: F64,  // sqrt(d)
   basis: [Pair; 2],
@@ -33,7 +33,7 @@ pub fn Lattice.new(prime: Modulus) -> Lattice {
   // That's the determinant, apart from its sign.
   area = F64(prime).copysign(u.a * v.b - u.b * v.a)
   dual = [Pair { a: v.b / area, b: -v.a / area }, Pair { a: -u.b / area, b: u.a / area }]
-  Lattice { prime, root, stretch: F64(d).sqrt(), basis: [u, v], dual }
+  Lattice { modulus: prime, root, stretch: F64(d).sqrt(), basis: [u, v], dual }
 }
 
 // Shortens each of two vectors by the other until neither gains, by Lagrange's method. The floats
@@ -111,5 +111,5 @@ pub simd fn Lattice.pairs_for(self, residues: [u64; vectors.lanes]) -> Pairs {
 pub fn Lattice.residue_for(self, pairs: Pairs, lane: Size) -> u64 {
   a = pairs.a.lanes[lane].to_int() else panic("a reduced pair is small")
   b = pairs.b.lanes[lane].to_int() else panic("a reduced pair is small")
-  u64((i128(b) * @root + a).floor_mod(@prime))
+  u64((i128(b) * @root + a).floor_mod(@modulus))
 }

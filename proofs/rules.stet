@@ -13,48 +13,48 @@ pub spec fn are_residues_of(residues: [Int], terms: [Int], m: Int) -> Bool {
 }
 
 pub proof fn shortest_series_has_shortest_rule(series: Series, terms: [Int], residues: [Int]) {
-  spec (q, prime) = (series.denominator, series.prime)
+  spec (q, modulus) = (series.denominator, series.modulus)
 
-  require are_residues_of(residues, terms, prime), fits(q, residues, residues.size, prime)
+  require are_residues_of(residues, terms, modulus), fits(q, residues, residues.size, modulus)
   require every other: List<u64> {
-    if fits(other, residues, residues.size, prime) { other.size >= q.size }
+    if fits(other, residues, residues.size, modulus) { other.size >= q.size }
   }
 
-  claim reproduces(series.rule(), terms, prime), is_shortest(series.rule(), terms, prime)
+  claim reproduces(series.rule(), terms, modulus), is_shortest(series.rule(), terms, modulus)
 
-  reproduces_if_fits(series.rule(), q, terms, residues, prime)
+  reproduces_if_fits(series.rule(), q, terms, residues, modulus)
   prove every other: List<u64> {
-    if other.size < series.order() { not reproduces(other, terms, prime) }
+    if other.size < series.order() { not reproduces(other, terms, modulus) }
   } by {
-    shorter = denominator_for(other, prime)
-    prove not fits(shorter, residues, residues.size, prime)
-    reproduces_if_fits(other, shorter, terms, residues, prime)
+    shorter = denominator_for(other, modulus)
+    prove not fits(shorter, residues, residues.size, modulus)
+    reproduces_if_fits(other, shorter, terms, residues, modulus)
   }
 }
 
 pub proof fn spare_terms_are_predicted(series: Series, terms: [Int], residues: [Int]) {
-  spec (order, prime) = (series.order(), series.prime)
+  spec (order, modulus) = (series.order(), series.modulus)
   spec seen = min(2 * order, terms.size)
 
-  require are_residues_of(residues, terms, prime),
-    fits(series.denominator, residues, terms.size, prime)
+  require are_residues_of(residues, terms, modulus),
+    fits(series.denominator, residues, terms.size, modulus)
 
-  claim stepping.are_predicted_from(terms, seen, order, prime)
+  claim stepping.are_predicted_from(terms, seen, order, modulus)
 
   prove every rule: List<u64> {
-    if rule.size <= order and reproduces(rule, terms[..seen], prime) {
-      reproduces(rule, terms, prime)
+    if rule.size <= order and reproduces(rule, terms[..seen], modulus) {
+      reproduces(rule, terms, modulus)
     }
   } by {
-    q = denominator_for(rule, prime)
+    q = denominator_for(rule, modulus)
     prove every n in rule.size..seen {
       predicted(rule, terms[..seen], n) == predicted(rule, terms, n)
     }
 
-    reproduces_if_fits(rule, q, terms, residues, prime)
-    prove every count in seen..terms.size + 1 { fits(q, residues, count, prime) } by {
+    reproduces_if_fits(rule, q, terms, residues, modulus)
+    prove every count in seen..terms.size + 1 { fits(q, residues, count, modulus) } by {
       if count > seen {
-        massey.rules_keep_agreeing(series.denominator, q, residues, count - 1, prime)
+        massey.rules_keep_agreeing(series.denominator, q, residues, count - 1, modulus)
       }
     }
   }
@@ -62,37 +62,37 @@ pub proof fn spare_terms_are_predicted(series: Series, terms: [Int], residues: [
 
 pub spec fn starts_with(series: Series, terms: [Int]) -> Bool {
   series.order() <= terms.size
-    and expands(series.numerator, series.denominator, terms, series.prime)
+    and expands(series.numerator, series.denominator, terms, series.modulus)
 }
 
 pub proof fn starts_with_unreduced(series: Series, terms: [Int], residues: [Int]) {
-  require are_residues_of(residues, terms, series.prime), starts_with(series, residues)
+  require are_residues_of(residues, terms, series.modulus), starts_with(series, residues)
   claim starts_with(series, terms)
 
-  (q, prime) = (series.denominator, series.prime)
+  (q, modulus) = (series.denominator, series.modulus)
   prove every n in 0..terms.size {
-    congruent(product_at(q, terms, n), product_at(q, residues, n), prime)
+    congruent(product_at(q, terms, n), product_at(q, residues, n), modulus)
   } by {
-    products.congruent_factors(q, terms, residues, n, q.size, prime)
+    products.congruent_factors(q, terms, residues, n, q.size, modulus)
   }
 }
 
 pub proof fn stepping_expands_series(series: Series, start: [Int], last: Int) {
   require starts_with(series, start), last >= 0
 
-  spec (p, q, prime) = (series.numerator, series.denominator, series.prime)
-  spec terms = stepped(series.rule(), start, last + 1, prime)
-  claim expands(p, q, terms, prime), terms[last] == series.term(last)
+  spec (p, q, modulus) = (series.numerator, series.denominator, series.modulus)
+  spec terms = stepped(series.rule(), start, last + 1, modulus)
+  claim expands(p, q, terms, modulus), terms[last] == series.term(last)
 
-  stepping_follows_rule(series.rule(), start, last + 1, prime)
-  reproduces_if_fits(series.rule(), q, terms, terms, prime)
+  stepping_follows_rule(series.rule(), start, last + 1, modulus)
+  reproduces_if_fits(series.rule(), q, terms, terms, modulus)
   prove every n in 0..min(p.size, terms.size) {
-    congruent(product_at(q, terms, n), product_at(q, start, n), prime)
+    congruent(product_at(q, terms, n), product_at(q, start, n), modulus)
   } by {
-    products.congruent_factors(q, terms, start, n, q.size, prime)
+    products.congruent_factors(q, terms, start, n, q.size, modulus)
   }
 
-  expansions.expansion_is_unique(p, q, terms, last, prime)
+  expansions.expansion_is_unique(p, q, terms, last, modulus)
 }
 
 proof fn stepping_follows_rule(rule: [Int], start: [Int], count: Int, m: Int) {

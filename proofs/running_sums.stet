@@ -5,7 +5,7 @@ import ../series/series { Series, expands }
 import ./expansions
 
 pub proof fn terms_are_sums(sums: Series, series: Series, terms: [Int]) {
-  spec (q, m) = (series.denominator, series.prime)
+  spec (q, m) = (series.denominator, series.modulus)
 
   require sums.accumulates(series), expands(series.numerator, q, terms, m), terms.size > 0
 

@@ -12,7 +12,7 @@ type Outgrown { denominator: List<u64>, failed_at: Int, inverse_discrepancy: u64
 // Returns a series of the lowest order that begins with these residues.
 pub fn shortest_series(terms: [u64], prime: Modulus) -> Series {
   proved require is_reduced(terms, prime), prime == 2 or prime % 2 == 1
-  claim result.prime == prime and result.order() <= terms.size
+  claim result.modulus == prime and result.order() <= terms.size
   claim expands(result.numerator, result.denominator, terms, prime)
   claim every other: List<u64> {
     if fits(other, terms, terms.size, prime) { other.size >= result.denominator.size }
@@ -69,7 +69,7 @@ pub fn shortest_series(terms: [u64], prime: Modulus) -> Series {
 
   order = denominator.size - 1
   numerator = List.filled_by(order, at => product_coefficient(denominator, terms, at, prime))
-  Series { numerator, denominator, prime }
+  Series { numerator, denominator, modulus: prime }
 }
 
 // Only a modulus that isn't prime leaves a residue without an inverse.

@@ -21,7 +21,7 @@ type Products { bytes: List<u8>, size: Size }
   claim @bytes.size == width + rows * (@size + width)
 
 pub simd fn term(series: Series, index: Nat) -> u64 {
-  require series.prime == 2, series.order() > 0
+  require series.modulus == 2, series.order() > 0
   claim result == series.term(index.value())
   claim never panics
 

@@ -18,7 +18,7 @@ fn expect_errors_within_bound<chunks>(prime: u64, rows: Size, edit rng: random.R
 
   var columns = Columns<chunks>.new(lattice, split, rows)
   var transform = blocks.Blocks(columns.angles(), 4 * chunks, rows, split.count)
-  var values = columns.load(Series { numerator: p, denominator: q, prime })
+  var values = columns.load(Series { numerator: p, denominator: q, modulus: prime })
   parity = rng.below(2)
   transform.halve_all(parity, edit values, columns.stride())
 

@@ -36,7 +36,7 @@ pub fn up_to(limit: Int, edit rng: random.Rng) -> Int {
 pub fn one_row_series(prime: u64, edit rng: random.Rng) -> Series {
   numerator = List.filled_by(7, _ => edge_residue(prime, edit rng))
   denominator = List.filled_by(8, at => if at == 0 { 1 } else { edge_residue(prime, edit rng) })
-  Series { numerator, denominator, prime }
+  Series { numerator, denominator, modulus: prime }
 }
 
 fn edge_residue(prime: u64, edit rng: random.Rng) -> u64 {

@@ -13,13 +13,13 @@ import ./tiny_jump
 import ./wide_jump
 
 pub fn term(series: Series, index: Nat) -> u64 {
-  claim result < series.prime
-  claim if avoids_floats(series.order(), series.prime) { result == series.term(index.value()) }
+  claim result < series.modulus
+  claim if avoids_floats(series.order(), series.modulus) { result == series.term(index.value()) }
 
-  is_wide = series.prime >= 1 << 32
+  is_wide = series.modulus >= 1 << 32
   match series.order() {
     0 => 0
-    _ if series.prime == 2 => binary_jump.term(series, index)
+    _ if series.modulus == 2 => binary_jump.term(series, index)
     1 if is_wide => tiny_jump.term<1>(series, index)
     2 if is_wide => tiny_jump.term<2>(series, index)
     3 if is_wide => tiny_jump.term<3>(series, index)
@@ -30,8 +30,8 @@ pub fn term(series: Series, index: Nat) -> u64 {
 }
 
 // The other jumps are only tested, since the prover can't tell when a product of floats is exact.
-pub spec fn avoids_floats(order: Int, prime: Int) -> Bool {
-  order == 0 or prime == 2 or (order <= 4 and prime >= 1 << 32)
+pub spec fn avoids_floats(order: Int, modulus: Int) -> Bool {
+  order == 0 or modulus == 2 or (order <= 4 and modulus >= 1 << 32)
 }
 
 // What's proved of a jump that avoids floats, and is taken as given of the others.
@@ -42,7 +42,7 @@ pub spec fn is_exact(series: Series, index: Nat) -> Bool {
 // Picks the smallest of the unrolled jumps that has room for the rule. There's one for every second
 // number of pairs up to 28, and then for 32 and 40, whose code is large.
 fn short_term<pairs>(series: Series, index: Nat) -> u64 {
-  claim result < series.prime
+  claim result < series.modulus
 
   if pairs > 2 {
     if series.order() < 2 * (pairs - max(2, pairs / 2 - 12)) {
@@ -50,7 +50,7 @@ fn short_term<pairs>(series: Series, index: Nat) -> u64 {
     }
   }
 
-  if series.prime < 1 << 32 {
+  if series.modulus < 1 << 32 {
     narrow_jump.term<pairs>(series, index)
   } else {
     wide_jump.term<pairs>(series, index)

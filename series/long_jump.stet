@@ -14,20 +14,20 @@ import ./series { Series }
 const most_chunks = 8
 
 pub fn term(series: Series, index: Nat) -> u64 {
-  require series.prime % 2 == 1
-  claim result < series.prime
+  require series.modulus % 2 == 1
+  claim result < series.modulus
 
   size = series.order() + 1
   var rows = leaf_rows
   while 4 * rows * most_chunks < size { rows *= 2 }
-  lattice = Lattice(series.prime)
+  lattice = Lattice(series.modulus)
   jump<most_chunks>(series, index, lattice, digits_for(lattice, size, rows), rows)
 }
 
 fn jump<chunks>(series: Series, index: Nat, lattice: Lattice, digits: Digits, rows: Size) -> u64 {
   proved require series.order() < 4 * rows * chunks
   proved require digits.are_enough(lattice, series.order() + 1, rows)
-  claim result < lattice.prime
+  claim result < lattice.modulus
 
   if chunks > 3 {
     if series.order() < 4 * rows * (chunks - 1) {

@@ -16,7 +16,7 @@ const primes: [u64; 9] = [
 
 fn series_by(order: Size, prime: u64, coefficient: fn(Int) -> u64) -> Series {
   denominator = List.filled_by(order + 1, at => if at == 0 { 1 } else { coefficient(at) })
-  Series { numerator: List.filled_by(order, coefficient), denominator, prime }
+  Series { numerator: List.filled_by(order, coefficient), denominator, modulus: prime }
 }
 
 fn expect_same_as_plain(series: Series, index: u64) {

@@ -1,4 +1,4 @@
-// The jump that jump.stet describes, for a short rule modulo a prime below 2^32.
+// The jump that jump.stet describes, for a short rule modulo a number below 2^32.
 //
 // A residue is a float from about -p/2 to p/2. Each of Q's is split into its low 16 bits and the
 // rest, so that a sum of products accumulates exactly in two floats, and is reduced only once.
@@ -13,41 +13,41 @@ const base = 65_536
 type Denominator { whole: Padded, low: Padded, high: Padded }
 
 pub fn term<pairs>(series: Series, index: Nat) -> u64 {
-  require series.order() < 2 * pairs <= 2 * most_pairs, series.prime < 1 << 32
+  require series.order() < 2 * pairs <= 2 * most_pairs, series.modulus < 1 << 32
 
   // Neither part's sums outgrow a float, as long as `reduce` keeps to its limit.
-  spec largest = largest_residue(Int(series.prime))
+  spec largest = largest_residue(Int(series.modulus))
   proved require halving.sums_fit(largest, base / 2)
   proved require halving.sums_fit(largest, largest.ceil_div(base))
 
-  claim result < series.prime
+  claim result < series.modulus
 
   rows = (pairs + 3) / 4
   var p = Padded.zero()
   var q = [Denominator { whole: Padded.zero(), low: Padded.zero(), high: Padded.zero() }; 2]
   load(series, rows, edit p, edit q[0])
-  halve_to_zero<pairs>(index, F64(series.prime), edit p, edit q)
+  halve_to_zero<pairs>(index, F64(series.modulus), edit p, edit q)
 
   // The denominator's constant is still 1.
-  u64(p.coefficient(rows * lanes - 1).floor_mod(series.prime))
+  u64(p.coefficient(rows * lanes - 1).floor_mod(series.modulus))
 }
 
 // Two denominators take turns, so that the next one is stored well before it's read. A load that
 // spans two recent stores would stall.
-simd fn halve_to_zero<pairs>(index: Nat, prime: F64, edit p: Padded, edit q: [Denominator; 2]) {
+simd fn halve_to_zero<pairs>(index: Nat, modulus: F64, edit p: Padded, edit q: [Denominator; 2]) {
   rows = (pairs + 3) / 4
   for bit in 0..index.bit_length() {
     now = bit % 2
     bottom_high = halving.denominator<pairs>(q[now].whole, q[now].high)
     bottom_low = halving.denominator<pairs>(q[now].whole, q[now].low)
     for row in 0..rows {
-      q[1 - now].set(row, reduce(bottom_high[row], bottom_low[row], prime))
+      q[1 - now].set(row, reduce(bottom_high[row], bottom_low[row], modulus))
     }
 
     parity = Int(index.has_bit(bit))
     top_high = halving.numerator<pairs>(p, q[now].high, parity)
     top_low = halving.numerator<pairs>(p, q[now].low, parity)
-    for row in 0..rows { p.set(row, reduce(top_high[row], top_low[row], prime)) }
+    for row in 0..rows { p.set(row, reduce(top_high[row], top_low[row], modulus)) }
   }
 }
 
@@ -55,18 +55,18 @@ simd fn load(series: Series, rows: Size, edit p: Padded, edit q: Denominator) {
   for row in 0..rows {
     top = series.numerator_row(rows - 1 - row)
     bottom = series.denominator_row(row)
-    p.set(row, reduce(Row.by(lane => F64(top[lanes - 1 - lane])), Row.of(0.0), F64(series.prime)))
-    q.set(row, reduce(Row.by(lane => F64(bottom[lane])), Row.of(0.0), F64(series.prime)))
+    p.set(row, reduce(Row.by(lane => F64(top[lanes - 1 - lane])), Row.of(0.0), F64(series.modulus)))
+    q.set(row, reduce(Row.by(lane => F64(bottom[lane])), Row.of(0.0), F64(series.modulus)))
   }
 }
 
 // The limit on what `reduce` returns, which is only tested. A sum is below 2^69, and is rounded
 // twice on the way to its quotient.
-fn largest_residue(prime: Int) -> Int { prime / 2 + (1 << 17) }
+fn largest_residue(modulus: Int) -> Int { modulus / 2 + (1 << 17) }
 
-// The quotient is only an estimate, but its multiple of the prime is subtracted exactly.
-inline fn reduce(high: Row, low: Row, prime: F64) -> Row {
-  high.minus((high + low).scaled_to_whole(1.0 / prime), Row.of(prime)) + low
+// The quotient is only an estimate, but its multiple of the modulus is subtracted exactly.
+inline fn reduce(high: Row, low: Row, modulus: F64) -> Row {
+  high.minus((high + low).scaled_to_whole(1.0 / modulus), Row.of(modulus)) + low
 }
 
 inline fn Denominator.set(edit self, row: Size, residues: Row) {

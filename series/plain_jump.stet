@@ -11,25 +11,25 @@ pub fn term(series: Series, index: Nat) -> u64 {
   require series.order() > 0
   claim result == series.term(index.value())
 
-  prime = series.prime
+  modulus = series.modulus
   var p = copy series.numerator, q = copy series.denominator
   for bit in 0..index.bit_length() {
     invariant p.size > 0 and q.size == p.size + 1 and q[0] == 1
-    invariant is_reduced(p, prime) and is_reduced(q, prime)
-    invariant term_of(p, q, halved(index, bit), prime) == series.term(index.value())
+    invariant is_reduced(p, modulus) and is_reduced(q, modulus)
+    invariant term_of(p, q, halved(index, bit), modulus) == series.term(index.value())
 
     spec (last_p, last_q) = (p, q)
     parity = Int(index.has_bit(bit))
     mirrored =
-      List.filled_by(q.size, k => if k % 2 == 0 { q[k] } else { modular.negate(q[k], prime) })
-    p = List.filled_by(p.size, k => product_coefficient(p, mirrored, 2 * k + parity, prime))
-    q = List.filled_by(q.size, k => product_coefficient(q, mirrored, 2 * k, prime))
+      List.filled_by(q.size, k => if k % 2 == 0 { q[k] } else { modular.negate(q[k], modulus) })
+    p = List.filled_by(p.size, k => product_coefficient(p, mirrored, 2 * k + parity, modulus))
+    q = List.filled_by(q.size, k => product_coefficient(q, mirrored, 2 * k, modulus))
     proof products.zeros_add_nothing(last_q, mirrored, 0, 1, q.size)
     proof bostan_mori.halving_drops_bit(index, bit)
-    proof bostan_mori.step_keeps_term(last_p, last_q, mirrored, p, q, halved(index, bit), prime)
+    proof bostan_mori.step_keeps_term(last_p, last_q, mirrored, p, q, halved(index, bit), modulus)
   }
 
   // The index is now 0, and the denominator's constant is still 1.
-  proof bostan_mori.first_term_is_constant(p, q, prime)
+  proof bostan_mori.first_term_is_constant(p, q, modulus)
   p[0]
 }

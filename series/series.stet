@@ -6,17 +6,17 @@ import ../arithmetic/products { coefficient, is_combination, is_reduced, product
 // Term n is the coefficient of x^n in the power series of numerator / denominator. The rule
 // a(n) = c1 a(n-1) + c2 a(n-2) + ... has the denominator 1 - c1 x - c2 x^2 - ..., and the numerator
 // settles the first terms. Zeros at the top are kept, so that the sizes give the rule's order.
-pub data Series { numerator: List<u64>, denominator: List<u64>, prime: Modulus }
+pub data Series { numerator: List<u64>, denominator: List<u64>, modulus: Modulus }
   where denominator.size == numerator.size + 1
     and denominator[0] == 1
-    and numerator.all(value => value < prime)
-    and denominator.all(value => value < prime)
+    and numerator.all(value => value < modulus)
+    and denominator.all(value => value < modulus)
 
 pub fn Series.order(self) -> Size { @numerator.size }
 
 // Returns [c1, c2, ...].
 pub spec fn Series.rule(self) -> [Int] {
-  @denominator[1..].map(value => residue(-Int(value), @prime))
+  @denominator[1..].map(value => residue(-Int(value), @modulus))
 }
 
 // Returns the numerator's coefficients from 8 * number on, with zeros after its end.
@@ -41,32 +41,32 @@ pub fn Series.running_sums(self) -> Series {
   for degree, value in @denominator {
     invariant denominator[0] == 1
     invariant every k in 1..degree + 1 {
-      denominator[k] == residue(coefficient(@denominator, k) - @denominator[k - 1], @prime)
+      denominator[k] == residue(coefficient(@denominator, k) - @denominator[k - 1], @modulus)
     }
 
     invariant every k in degree + 1..denominator.size {
       denominator[k] == coefficient(@denominator, k)
     }
 
-    proof congruence.subtracting_residue(denominator[degree + 1], value, @prime)
-    denominator[degree + 1] = modular.subtract(denominator[degree + 1], value, @prime)
+    proof congruence.subtracting_residue(denominator[degree + 1], value, @modulus)
+    denominator[degree + 1] = modular.subtract(denominator[degree + 1], value, @modulus)
   }
 
-  Series { numerator, denominator, prime: @prime }
+  Series { numerator, denominator, modulus: @modulus }
 }
 
 // Whether this series is the other one divided by 1 - x.
 pub spec fn Series.accumulates(self, other: Series) -> Bool {
-  @prime == other.prime
+  @modulus == other.modulus
     and @numerator == other.numerator + [0]
-    and is_combination(@denominator, other.denominator, other.denominator, 1, 1, @prime)
+    and is_combination(@denominator, other.denominator, other.denominator, 1, 1, @modulus)
 }
 
 // What every jump has to return.
 pub spec fn Series.term(self, n: Int) -> Int {
   require n >= 0
 
-  term_of(@numerator, @denominator, n, @prime)
+  term_of(@numerator, @denominator, n, @modulus)
 }
 
 pub spec fn term_of(p: [Int], q: [Int], n: Int, m: Int) -> Int {

@@ -1,4 +1,4 @@
-// The jump that jump.stet describes, for a short rule modulo a prime above 2^32.
+// The jump that jump.stet describes, for a short rule modulo 2^32 or more.
 //
 // A residue is from about -p/2 to p/2, and has three digits of up to 21 bits. Read as a quadratic
 // in the base, it's held as its values at five points, since those settle a product of two of them
@@ -11,8 +11,8 @@ import ./series { Series }
 
 const points = 5
 
-// The prime is high * base + low.
-type Reducer { prime: u64, digit_bits: Size, base: Base, high: F64, inverse_high: F64, low: F64 }
+// The modulus is high * base + low.
+type Reducer { modulus: u64, digit_bits: Size, base: Base, high: F64, inverse_high: F64, low: F64 }
 
 // A row of numbers, as their digits from the lowest up. They have no limit until they're reduced.
 type Digits<count> = [Row; count]
@@ -25,15 +25,15 @@ type Fraction = [Values; 2]
 
 // This isn't `simd`, so that the vector code isn't inlined into a copy for each size.
 pub fn term<pairs>(series: Series, index: Nat) -> u64 {
-  require series.order() < 2 * pairs <= 2 * most_pairs, series.prime >= 1 << 32
+  require series.order() < 2 * pairs <= 2 * most_pairs, series.modulus >= 1 << 32
 
   // No sum outgrows a float, as long as `reduce` keeps to its limits.
-  proved require halving.sums_fit(largest_value(series.prime), largest_value(series.prime))
+  proved require halving.sums_fit(largest_value(series.modulus), largest_value(series.modulus))
 
-  claim result < series.prime
+  claim result < series.modulus
 
   rows = (pairs + 3) / 4
-  reducer = Reducer(series.prime)
+  reducer = Reducer(series.modulus)
   var fraction = [[Padded.zero(); points]; 2], sums = [[Padded.zero(); points]; 2]
   reducer.load(series, rows, edit fraction)
   for bit in 0..index.bit_length() {
@@ -77,23 +77,25 @@ inline fn interpolate(values: Values, row: Size) -> Digits<5> {
   [d0, d1, d2, (-d1).plus(twice_odd, Row.of(0.5)), d4]
 }
 
-fn digit_bits_for(prime: u64) -> Size { (prime.bit_width() - 1).ceil_div(3) }
+fn digit_bits_for(modulus: u64) -> Size { (modulus.bit_width() - 1).ceil_div(3) }
 
 // The limits on what `reduce` stores, which are only tested. The lower digits are at most half the
-// base. The sums' lowest digit is never divided by the prime, and adds about 20 to the top one.
-fn largest_top_digit(prime: u64) -> Int { Int(prime >> (2 * digit_bits_for(prime) + 1)) + 32 }
+// base. The sums' lowest digit is never divided by the modulus, and adds about 20 to the top one.
+fn largest_top_digit(modulus: u64) -> Int { Int(modulus >> (2 * digit_bits_for(modulus) + 1)) + 32 }
 
-fn largest_value(prime: u64) -> Int { largest_top_digit(prime) + (3 << digit_bits_for(prime)) }
+fn largest_value(modulus: u64) -> Int {
+  largest_top_digit(modulus) + (3 << digit_bits_for(modulus))
+}
 
-fn Reducer.new(prime: u64) -> Reducer {
-  digit_bits = digit_bits_for(prime)
+fn Reducer.new(modulus: u64) -> Reducer {
+  digit_bits = digit_bits_for(modulus)
   Reducer {
-    prime,
+    modulus,
     digit_bits,
     base: Base(digit_bits),
-    high: F64(prime >> digit_bits),
-    inverse_high: 1.0 / F64(prime >> digit_bits),
-    low: F64(prime % (u64(1) << digit_bits)),
+    high: F64(modulus >> digit_bits),
+    inverse_high: 1.0 / F64(modulus >> digit_bits),
+    low: F64(modulus % (u64(1) << digit_bits)),
   }
 }
 
@@ -115,7 +117,7 @@ fn Reducer.residue(self, values: Values, at: Size) -> u64 {
   (low, high) = (values[0].coefficient(at), values[4].coefficient(at))
   middle = values[1].coefficient(at) - low - high
   base = i128(1) << @digit_bits
-  u64(((high * base + middle) * base + low).floor_mod(@prime))
+  u64(((high * base + middle) * base + low).floor_mod(@modulus))
 }
 
 simd fn Reducer.reduce_rows(self, sums: Fraction, rows: Size, edit fraction: Fraction) {
@@ -149,7 +151,7 @@ inline fn Reducer.reduce<count>(
   for i in 0..count { (high[i], next[i]) = (digits[i][4], digits[i][3]) }
   for place in reverse 0..3 {
     for i in 0..count {
-      // The quotient is only an estimate, but its multiple of the prime is subtracted exactly.
+      // The quotient is only an estimate, but its multiple of the modulus is subtracted exactly.
       quotient = next[i].plus(high[i], base).scaled_to_whole(@inverse_high)
       high[i] = next[i].plus(high[i].minus(quotient, Row.of(@high * @base.inverse)), base)
       next[i] = digits[i][place].minus(quotient, Row.of(@low))

@@ -4,7 +4,7 @@ import ./extremes { edge_primes, one_row_series, up_to, whole }
 
 fn Reducer.digit_limits(self) -> [Int; 3] {
   half = 1 << (@digit_bits - 1)
-  [half, half, largest_top_digit(@prime)]
+  [half, half, largest_top_digit(@modulus)]
 }
 
 // Returns a row of the largest numbers that a step may be given.
@@ -17,7 +17,7 @@ fn Reducer.largest_row(self, edit rng: random.Rng) -> Values {
 
 fn Reducer.expect_in_bounds(self, values: Values, lane: Size) {
   at_points = values.map(polynomial => whole(polynomial.row(0).lanes[lane]))
-  expect at_points.all(value => value.abs() <= largest_value(@prime))
+  expect at_points.all(value => value.abs() <= largest_value(@modulus))
 
   digits = [at_points[0], at_points[1] - at_points[0] - at_points[4], at_points[4]]
   for place, limit in @digit_limits() { expect digits[place].abs() <= limit }

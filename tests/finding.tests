@@ -6,7 +6,7 @@ import ./plain { Sequence }
 fn expect_shortest_rule(terms: [u64], prime: u64) {
   rule = recurrence.find_unsigned(terms, prime)
   order = rule.order()
-  expect rule.prime() == prime and rule.coefficients().size == order
+  expect rule.prime() == prime and rule.modulus() == prime and rule.coefficients().size == order
 
   found = Sequence { first: terms[..order], coefficients: rule.coefficients(), prime }
   expect found.terms(terms.size) == terms
