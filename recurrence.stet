@@ -106,8 +106,7 @@ fn checked_prime(modulus: u64) -> Modulus {
 }
 
 fn rule_for(residues: [u64], prime: Modulus, supplied: ProofOnly<Supplied>) -> Rule {
-  proved require rules.are_residues_of(residues, supplied.terms, prime),
-    prime == 2 or prime % 2 == 1
+  proved require rules.are_residues_of(residues, supplied.terms, prime)
   claim result.is_shortest_for(supplied.terms), result.counts_spare_terms_of(supplied.terms)
 
   series = berlekamp_massey.shortest_series(residues, prime)

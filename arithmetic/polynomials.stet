@@ -1,6 +1,7 @@
 // The inner loops of finding a rule. A polynomial is a list of residues, with the constant first.
 //
 // Modulo a number below 2^32, a product of residues fits in one word, and the loops are vectorized.
+import cpu/simd512
 import ./congruence { congruent, residue }
 import ./modular { Modulus, ProductSum }
 import ./products { is_reduced, partial_product, product_at }
@@ -43,66 +44,65 @@ pub simd fn product_coefficient(a: [u64], b: [u64], degree: Size, modulus: Modul
 }
 
 // Subtracts `scale` times b from a, with no division for each coefficient.
-pub simd fn subtract_multiple(edit a: [u64], b: [u64], scale: u64, prime: Modulus) {
-  require a.size == b.size, scale < prime
-  proved require is_reduced(a, prime), is_reduced(b, prime), prime == 2 or prime % 2 == 1
-  claim every k in 0..b.size { a[k] == residue((old a)[k] - scale * b[k], prime) }
+pub fn subtract_multiple(edit a: [u64], b: [u64], scale: u64, modulus: Modulus) {
+  require a.size == b.size, scale < modulus
+  proved require is_reduced(a, modulus), is_reduced(b, modulus)
+  claim every k in 0..b.size { a[k] == residue((old a)[k] - scale * b[k], modulus) }
 
-  if prime < 1 << 32 {
-    ratio = low_half((scale << 32) / prime)
-    for i in 0..a.size {
-      proof congruence.subtracting_residue(a[i], scale * b[i], prime)
-      a[i] = difference(a[i], shoup_product(b[i], scale, ratio, prime), prime)
-    }
-  } else {
-    // Montgomery's method divides each product by 2^64, so the scale is first multiplied by that.
-    shifted = scale.div_wide(0, prime).1
-    ratio = shifted *% word_inverse(prime)
-    proof congruence.differ_by_multiple(
-      scale * (1 << 64),
-      shifted,
-      scale.div_wide(0, prime).0,
-      prime,
-    )
-    proof wrapping_keeps_ratio(shifted, word_inverse(prime), 1, prime)
-    for i in 0..a.size {
-      product = montgomery_product(b[i], shifted, ratio, prime)
-      proof {
-        congruence.scale_congruence(b[i], shifted, scale * (1 << 64), prime)
-        cancel_shift(product, scale * b[i], word_inverse(prime), prime)
-        congruence.subtracting_residue(a[i], scale * b[i], prime)
-      }
+  if modulus < 1 << 32 {
+    subtract_narrow_multiple(edit a, b, scale, modulus)
+    return
+  }
 
-      a[i] = difference(a[i], product, prime)
-    }
+  // This loop is slower in a `simd fn`, since no vector instruction gives a product's high word.
+  ratio = scale.div_wide(0, modulus).0
+  for i in 0..a.size {
+    proof congruence.subtracting_residue(a[i], scale * b[i], modulus)
+    a[i] = difference(a[i], wide_shoup_product(b[i], scale, ratio, modulus), modulus)
+  }
+}
+
+simd fn subtract_narrow_multiple(edit a: [u64], b: [u64], scale: u64, modulus: Modulus) {
+  require a.size == b.size, scale < modulus < 1 << 32
+  proved require is_reduced(a, modulus), is_reduced(b, modulus)
+  claim every k in 0..b.size { a[k] == residue((old a)[k] - scale * b[k], modulus) }
+
+  simd512.enable()
+  ratio = low_half((scale << 32) / modulus)
+  for i in 0..a.size {
+    proof congruence.subtracting_residue(a[i], scale * b[i], modulus)
+    a[i] = difference(a[i], shoup_product(b[i], scale, ratio, modulus), modulus)
   }
 }
 
 // Shoup's method finds the product's quotient, or one less, from the ratio.
-inline fn shoup_product(x: u64, scale: u64, ratio: u64, prime: u64) -> u64 {
-  proved require x < prime < 1 << 32, scale < prime, ratio == scale * (1 << 32) / prime
-  claim result == residue(scale * x, prime)
+inline fn shoup_product(x: u64, scale: u64, ratio: u64, modulus: u64) -> u64 {
+  proved require x < modulus < 1 << 32, scale < modulus, ratio == scale * (1 << 32) / modulus
+  claim result == residue(scale * x, modulus)
 
   quotient = (low_half(x) * ratio) >> 32
-  proof shoup_estimate(x, scale, ratio, quotient, prime)
-  product = low_half(x) * low_half(scale) -% quotient * low_half(prime)
-  proof congruence.differ_by_multiple(scale * x, product, quotient, prime)
-  proof congruence.differ_by_multiple(product, product - prime, 1, prime)
-  if product < prime { product } else { product - prime }
+  proof shoup_estimate(x, scale, ratio, quotient, modulus, 1 << 32)
+  product = low_half(x) * low_half(scale) -% quotient * low_half(modulus)
+  proof congruence.differ_by_multiple(scale * x, product, quotient, modulus)
+  proof congruence.differ_by_multiple(product, product - modulus, 1, modulus)
+  if product < modulus { product } else { product - modulus }
 }
 
-// Returns x y / 2^64 modulo the prime. The ratio is y / prime, modulo 2^64.
-inline fn montgomery_product(x: u64, y: u64, ratio: u64, prime: u64) -> u64 {
-  proved require y < prime, congruent(ratio * prime, y, 1 << 64)
-  claim result < prime and congruent(result * (1 << 64), x * y, prime)
+// The same for a whole word, where twice the modulus may not fit. So this takes the larger of the
+// two quotients, and the estimate's fraction tells whether the remainder then wrapped below 0.
+inline fn wide_shoup_product(x: u64, scale: u64, ratio: u64, modulus: u64) -> u64 {
+  proved require scale < modulus, ratio == scale * (1 << 64) / modulus
+  claim result == residue(scale * x, modulus)
 
-  // The two products have the same low word, so only their high words are subtracted.
-  times = x *% ratio
-  spec gap = x.mul_high(y) - times.mul_high(prime)
-  prove x.mul_high(y) < prime and times.mul_high(prime) < prime
-  proof congruence.differ_by_multiple(x * y, gap * (1 << 64), times, prime)
-  proof congruence.differ_by_multiple((gap + prime) * (1 << 64), gap * (1 << 64), 1 << 64, prime)
-  difference(x.mul_high(y), times.mul_high(prime), prime)
+  (quotient, fraction) = (x.mul_high(ratio), x *% ratio)
+  spec product = scale * x - quotient * modulus
+  proof shoup_estimate(x, scale, ratio, quotient, modulus, 1 << 64)
+  proof congruence.differ_by_multiple(scale * x, product, quotient, modulus)
+  proof congruence.differ_by_multiple(product, product - modulus, 1, modulus)
+  excess = x *% scale -% quotient *% modulus -% modulus
+  prove excess == product - modulus + if product < modulus { 1 << 64 } else { 0 }
+  prove (fraction < excess) == (product < modulus)
+  excess +% if fraction < excess { modulus } else { 0 }
 }
 
 inline fn low_half(word: u64) -> u64 { word & 0xffff_ffff }
@@ -114,71 +114,17 @@ inline fn difference(a: u64, b: u64, modulus: u64) -> u64 {
   a -% b +% (modulus & (0 -% u64(a < b)))
 }
 
-// Returns 1 / odd, modulo 2^64. An odd number is its own inverse in its low 3 bits, and each of
-// Newton's steps doubles that.
-fn word_inverse(odd: u64) -> u64 {
-  proved require odd % 2 == 1
-  claim congruent(result * odd, 1, 1 << 64)
+proof fn shoup_estimate(x: Int, scale: Int, ratio: Int, quotient: Int, m: Int, unit: Int) {
+  require 0 <= x < unit, 0 <= scale < m < unit
+  require ratio == scale * unit / m, quotient == x * ratio / unit
 
-  var inverse: u64 = odd
-  for step in 0..5 {
-    // This many of the low bits are right.
-    invariant congruent(inverse * odd, 1, 1 << min(3 << step, 64))
+  spec (product, fraction) = (scale * x - quotient * m, x * ratio % unit)
+  claim 0 <= product < 2 * m
+  claim product - m < fraction < product - m + unit
 
-    proof newton_step(odd, inverse, step)
-    inverse = inverse *% (2 -% odd *% inverse)
-  }
-
-  inverse
-}
-
-proof fn newton_step(odd: u64, inverse: u64, step: Int) {
-  require 0 <= step < 5, congruent(inverse * odd, 1, 1 << (3 << step))
-  claim congruent(inverse *% (2 -% odd *% inverse) * odd, 1, 1 << min(6 << step, 64))
-
-  factor = 2 -% odd *% inverse
-  wrapping_keeps_ratio(inverse, factor, odd * (2 - odd * inverse), odd)
-  error_is_squared(
-    inverse * odd,
-    (inverse *% factor) * odd,
-    1 << (3 << step),
-    1 << min(6 << step, 64),
-    1 << 64,
-  )
-}
-
-proof fn error_is_squared(before: Int, after: Int, known: Int, wanted: Int, word: Int) {
-  require congruent(before, 1, known), congruent(after, before * (2 - before), word)
-  require known > 1, wanted > 0, known * known % wanted == 0, word % wanted == 0
-  claim congruent(after, 1, wanted)
-
-  error = congruence.quotient(before, known)
-  wraps = congruence.quotient(after, word) - congruence.quotient(before * (2 - before), word)
-  times = wraps * (word / wanted) - error * error * (known * known / wanted)
-  congruence.differ_by_multiple(after, 1, times, wanted)
-}
-
-proof fn shoup_estimate(x: Int, scale: Int, ratio: Int, quotient: Int, prime: Int) {
-  require 0 <= x < 1 << 32, 0 <= scale < prime
-  require ratio == scale * (1 << 32) / prime, quotient == x * ratio / (1 << 32)
-  claim 0 <= scale * x - quotient * prime < 2 * prime
-
-  (first, second) = (scale * (1 << 32) % prime, x * ratio % (1 << 32))
-  prove (scale * x - quotient * prime) * (1 << 32) == x * first + second * prime
-}
-
-proof fn wrapping_keeps_ratio(x: u64, ratio: u64, y: Int, prime: Int) {
-  require congruent(ratio * prime, y, 1 << 64)
-  claim congruent((x *% ratio) * prime, x * y, 1 << 64)
-}
-
-// If the prime has an inverse modulo 2^64, then 2^64 has one modulo the prime.
-proof fn cancel_shift(x: Int, y: Int, inverse: Int, prime: Int) {
-  require congruent(inverse * prime, 1, 1 << 64), congruent(x * (1 << 64), y * (1 << 64), prime)
-  claim congruent(x, y, prime)
-
-  undo = -congruence.quotient(inverse * prime, 1 << 64)
-  congruence.scale_congruence(undo, x * (1 << 64), y * (1 << 64), prime)
-  congruence.differ_by_multiple(x, undo * (x * (1 << 64)), x * inverse, prime)
-  congruence.differ_by_multiple(y, undo * (y * (1 << 64)), y * inverse, prime)
+  prove product * unit == x * (scale * unit % m) + fraction * m
+  prove fraction * m <= product * unit < (fraction + unit) * m
+  prove (product - m) * unit < fraction * unit
+  prove (unit - fraction) * m < (unit - fraction) * unit
+  prove fraction * unit < (product - m + unit) * unit
 }

@@ -5,26 +5,39 @@ test "(1 + 2x + 3x^2)(4 + 5x) is 4 + 13x + 22x^2 + 15x^3" {
 
 expect product_coefficient([], [4, 5], 0, 17) == 0
 
-const primes: List<u64> = [
-  2, 3, 1_000_000_007, 4_294_967_291, 4_294_967_311, 18_446_744_073_709_551_557,
+const moduli: List<u64> = [
+  2,
+  3,
+  1_000_000_007,
+  4_294_967_291,
+  4_294_967_311,
+  18_446_744_073_709_551_557,
+  4,
+  1000,
+  1 << 31,
+  (1 << 32) - 1,
+  1 << 32,
+  1 << 63,
+  u64.max_value() - 1,
+  u64.max_value(),
 ]
 
 test "a sum of the largest products doesn't wrap" {
-  prime = each(primes)
-  largest = List.filled(1000, prime - 1)
-  expect product_coefficient(largest, largest, 999, prime) == 1000 % prime
+  modulus = each(moduli)
+  largest = List.filled(1000, modulus - 1)
+  expect product_coefficient(largest, largest, 999, modulus) == 1000 % modulus
 }
 
 test "a multiple is subtracted as division would" (pairs: List<(u64, u64)>, factor: u64) {
-  for prime in primes {
+  for modulus in moduli {
     // Generated numbers are often small, so their negatives are tried too.
-    all = pairs + pairs.map(((x, y)) => (x, prime - 1 - y % prime))
-    (a, b) = (all.map(pair => pair.0 % prime), all.map(pair => pair.1 % prime))
-    for scale in [factor % prime, prime - 1 - factor % prime] {
+    all = pairs + pairs.map(((x, y)) => (x, modulus - 1 - y % modulus))
+    (a, b) = (all.map(pair => pair.0 % modulus), all.map(pair => pair.1 % modulus))
+    for scale in [factor % modulus, modulus - 1 - factor % modulus] {
       var result = copy a
-      subtract_multiple(edit result, b, scale, prime)
+      subtract_multiple(edit result, b, scale, modulus)
       for i, left in result {
-        expect left == modular.subtract(a[i], modular.multiply(b[i], scale, prime), prime)
+        expect left == modular.subtract(a[i], modular.multiply(b[i], scale, modulus), modulus)
       }
     }
   }

@@ -25,7 +25,7 @@ pub fn is_prime(number: u64) -> Bool {
     every base in [11, 13, 17, 19, 23, 29, 31, 37] { passes(number, base, number - 1) }
   }
 
-  // Montgomery's method relies on this.
+  // The long jump's lattice relies on this.
   claim if result { number == 2 or number % 2 == 1 }
 
   if number < 2 { return false }

@@ -11,7 +11,7 @@ type Outgrown { denominator: List<u64>, failed_at: Int, inverse_discrepancy: u64
 
 // Returns a series of the lowest order that begins with these residues.
 pub fn shortest_series(terms: [u64], prime: Modulus) -> Series {
-  proved require is_reduced(terms, prime), prime == 2 or prime % 2 == 1
+  proved require is_reduced(terms, prime)
   claim result.modulus == prime and result.order() <= terms.size
   claim expands(result.numerator, result.denominator, terms, prime)
   claim every other: List<u64> {
