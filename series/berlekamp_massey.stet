@@ -69,7 +69,7 @@ pub fn shortest_series(terms: [u64], prime: Modulus) -> Series {
 
   order = denominator.size - 1
   numerator = List.filled_by(order, at => product_coefficient(denominator, terms, at, prime))
-  Series { numerator, denominator, modulus: prime }
+  Series { numerator, denominator, modulus: prime, is_prime: true }
 }
 
 // Only a modulus that isn't prime leaves a residue without an inverse.

@@ -69,7 +69,11 @@ pub fn Columns.load(edit self, series: Series) -> List<ComplexRow> {
 }
 
 simd fn Columns.spread_alone(edit self, column: Size, edit values: [ComplexRow]) {
-  @spread(column, edit values)
+  if @lattice.is_real {
+    @spread(column, edit values, is_real: true)
+  } else {
+    @spread(column, edit values, is_real: false)
+  }
 }
 
 fn row_of(series: Series, row: Size) -> [u64; 8] {
@@ -84,24 +88,32 @@ fn row_of(series: Series, row: Size) -> [u64; 8] {
 
 // Turns the products' blocks into the next fraction's.
 pub simd fn Columns.reduce(edit self, edit values: [ComplexRow]) {
+  if @lattice.is_real {
+    @reduce_columns(edit values, is_real: true)
+  } else {
+    @reduce_columns(edit values, is_real: false)
+  }
+}
+
+inline fn Columns.reduce_columns(edit self, edit values: [ComplexRow], is_real: Bool) {
   for column in 0..@rows / 2 {
-    @gather_places(column, values)
-    @spread(column, edit values)
+    @gather_places(column, values, is_real)
+    @spread(column, edit values, is_real)
   }
 }
 
 // The places are added from the highest down, by Horner's rule.
-inline fn Columns.gather_places(edit self, column: Size, values: [ComplexRow]) {
+inline fn Columns.gather_places(edit self, column: Size, values: [ComplexRow], is_real: Bool) {
   var carry = 0.0
   for place in reverse 0..2 * @digits.count - 1 {
-    @gather(values[place * @rows / 2 + column..], carry)
+    @gather(values[place * @rows / 2 + column..], carry, is_real)
     carry = @digits.base.value
   }
 }
 
 // Finds one place of a column's chunks from its blocks, adds `carry` times what the column held,
 // and reduces.
-inline fn Columns.gather(edit self, values: [ComplexRow], carry: F64) {
+inline fn Columns.gather(edit self, values: [ComplexRow], carry: F64, is_real: Bool) {
   var sums = [ComplexRow.zero(); chunks], differences = [ComplexRow.zero(); chunks]
   for t in 0..(chunks + 1) / 2 {
     far = chunks - 1 - t
@@ -129,32 +141,44 @@ inline fn Columns.gather(edit self, values: [ComplexRow], carry: F64) {
       }
 
       if middle + power < 2 * chunks {
-        @lattice.accumulate(edit out[middle + power], carry, cosines - sines.times_i(), scale)
+        @lattice.accumulate(
+          edit out[middle + power],
+          carry,
+          cosines - sines.times_i(),
+          scale,
+          is_real,
+        )
       }
 
       if 0 < power <= middle {
-        @lattice.accumulate(edit out[middle - power], carry, cosines + sines.times_i(), scale)
+        @lattice.accumulate(
+          edit out[middle - power],
+          carry,
+          cosines + sines.times_i(),
+          scale,
+          is_real,
+        )
       }
     }
   }
 }
 
 // Sets the blocks from a column's chunks. Those are of half the size, so they fill two columns.
-inline fn Columns.spread(edit self, column: Size, edit values: [ComplexRow]) {
+inline fn Columns.spread(edit self, column: Size, edit values: [ComplexRow], is_real: Bool) {
   if column == 0 { @first_row = @column[0][0] }
   for digit in 1..@digits.count {
-    split_digit(edit @column[digit - 1], edit @column[digit], @digits.base)
+    split_digit(edit @column[digit - 1], edit @column[digit], @lattice, @digits.base, is_real)
   }
 
   middle = chunks / 2
   for part in 0..2 * @digits.count {
     digits = @column[part / 2][part % 2..][..2 * chunks - 1]
-    constant = @lattice.complex(digits[2 * middle])
+    constant = @lattice.complex(digits[2 * middle], is_real)
     var sums = [ComplexRow.zero(); chunks / 2], differences = [ComplexRow.zero(); chunks / 2]
     for i in 0..middle {
-      low = @lattice.complex(digits[2 * (middle - 1 - i)])
+      low = @lattice.complex(digits[2 * (middle - 1 - i)], is_real)
       if middle + 1 + i < chunks {
-        high = @lattice.complex(digits[2 * (middle + 1 + i)])
+        high = @lattice.complex(digits[2 * (middle + 1 + i)], is_real)
         (sums[i], differences[i]) = (high + low, high - low)
       } else {
         (sums[i], differences[i]) = (low.loaded(), -low)
@@ -180,13 +204,19 @@ inline fn Columns.spread(edit self, column: Size, edit values: [ComplexRow]) {
 }
 
 // Leaves the lowest digits in `low`, and puts the rest in `high`.
-inline fn split_digit(edit low: [Pairs], edit high: [Pairs], base: Base) {
+inline fn split_digit(
+  edit low: [Pairs],
+  edit high: [Pairs],
+  lattice: Lattice,
+  base: Base,
+  is_real: Bool,
+) {
   require low.size == high.size
 
   for chunk in 0..low.size {
-    var a = low[chunk].a, b = low[chunk].b
-    low[chunk] = Pairs { a: a.take_digit(base), b: b.take_digit(base) }
-    high[chunk] = Pairs { a, b }
+    var rest = Pairs { a: low[chunk].a, b: low[chunk].b }
+    low[chunk] = lattice.take_digit(edit rest, base, is_real)
+    high[chunk] = Pairs { a: rest.a, b: rest.b }
   }
 }
 

@@ -9,7 +9,7 @@ pub data Digits { count: Size, base: Base }
 pub fn digits_for(lattice: Lattice, size: Size, rows: Size) -> Digits {
   claim result.are_enough(lattice, size, rows)
 
-  bits = (lattice.radius() / half_diagonal(lattice)).log2()
+  bits = (lattice.largest_number() / half_diagonal(lattice)).log2()
   for count in 1..=64 {
     digits = Digits { count, base: Base((bits / F64(count)).round().to_int_clamped(1, 64)) }
     is_reducible = digits.largest_unreduced(lattice, size) < 1.0.ldexp(reducible_bits)
@@ -41,7 +41,9 @@ fn Digits.largest_unreduced(self, lattice: Lattice, size: Size) -> F64 {
 fn Digits.largest_sum(self, lattice: Lattice, size: Size) -> F64 {
   rounding = half_diagonal(lattice)
   var largest = List.filled(@count - 1, @base.value * rounding)
-  largest.push(lattice.radius() / @base.value.powi(@count - 1) + F64(min(@count - 1, 2)) * rounding)
+  largest.push(
+    lattice.largest_number() / @base.value.powi(@count - 1) + F64(min(@count - 1, 2)) * rounding
+  )
 
   var sums = List.filled(2 * @count - 1, 0.0)
   for i, a in largest {
@@ -51,5 +53,7 @@ fn Digits.largest_sum(self, lattice: Lattice, size: Size) -> F64 {
   sums.max() else panic("there's at least one digit")
 }
 
-// The farthest that a complex number can be from the nearest pair of whole numbers.
-fn half_diagonal(lattice: Lattice) -> F64 { lattice.stretch.hypot(1.0) / 2.0 }
+// The farthest that a number can be from the nearest whole number, or pair of them.
+fn half_diagonal(lattice: Lattice) -> F64 {
+  if lattice.is_real { 0.5 } else { lattice.stretch.hypot(1.0) / 2.0 }
+}

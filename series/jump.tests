@@ -1,4 +1,5 @@
 import random
+import ./extremes { series_of }
 import ./plain_jump
 
 // Those from 2^32 up have digits of 11, 14, 16, 20 and 21 bits.
@@ -31,7 +32,7 @@ test "it agrees with the plain jump" (seed: u64, index: u64) {
     order = rng.between(1, 70)
     numerator = List.filled_by(order, _ => rng.next() % prime)
     denominator = List.filled_by(order + 1, at => if at == 0 { 1 } else { rng.next() % prime })
-    expect_same_as_plain(Series { numerator, denominator, modulus: prime }, index)
+    expect_same_as_plain(series_of(numerator, denominator, prime), index)
   }
 }
 
@@ -55,7 +56,7 @@ test "no sum is rounded when every product is as large as it can be" {
     for degree in 1..order + 1 by 2 { denominator[degree] = odd_coefficient }
     denominator[0] = 1
 
-    series = Series { numerator: List.filled(order, large), denominator, modulus: prime }
+    series = series_of(List.filled(order, large), denominator, prime)
     expect_same_as_plain(series, 1000)
     expect_same_as_plain(series, 1001)
   }
@@ -73,7 +74,7 @@ test "no sum is rounded when the numerator and the denominator are large in diff
       for degree in 1..order + 1 by 2 { denominator[degree] = odd_coefficient }
       denominator[0] = 1
 
-      series = Series { numerator: List.filled(order, top), denominator, modulus: prime }
+      series = series_of(List.filled(order, top), denominator, prime)
       expect_same_as_plain(series, 1000)
       expect_same_as_plain(series, 1001)
     }
@@ -85,5 +86,5 @@ test "modulo 2, it agrees at each end of a piece and of a vector" {
   var rng = random.new(u64(order))
   numerator = List.filled_by(order, _ => rng.next() % 2)
   denominator = List.filled_by(order + 1, at => if at % order == 0 { 1 } else { rng.next() % 2 })
-  expect_same_as_plain(Series { numerator, denominator, modulus: 2 }, 0xa6f3)
+  expect_same_as_plain(series_of(numerator, denominator, 2), 0xa6f3)
 }

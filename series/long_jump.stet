@@ -1,4 +1,4 @@
-// The jump that jump.stet describes, for a long rule modulo an odd prime, by Fourier transforms.
+// The jump that jump.stet describes, for a long rule and a modulus above 2, by Fourier transforms.
 //
 // The fraction is held as up to 16 blocks, each of which is halved by itself, within the
 // processor's first cache (blocks.stet). Then its coefficients are recovered and reduced, once for
@@ -14,13 +14,13 @@ import ./series { Series }
 const most_chunks = 8
 
 pub fn term(series: Series, index: Nat) -> u64 {
-  require series.modulus % 2 == 1
+  require series.modulus > 2
   claim result < series.modulus
 
   size = series.order() + 1
   var rows = leaf_rows
   while 4 * rows * most_chunks < size { rows *= 2 }
-  lattice = Lattice(series.modulus)
+  lattice = Lattice(series.modulus, series.is_prime)
   jump<most_chunks>(series, index, lattice, digits_for(lattice, size, rows), rows)
 }
 

@@ -30,7 +30,7 @@ pub fn shortest_series(terms: [u64], prime: Modulus) -> Series {
 
   order = denominator.size - 1
   numerator = List.filled_by(order, at => product_coefficient(denominator, terms, at, prime))
-  Series { numerator, denominator, modulus: prime }
+  Series { numerator, denominator, modulus: prime, is_prime: true }
 }
 
 // Cancels the discrepancy at one term by subtracting a multiple of the outgrown denominator,

@@ -6,7 +6,12 @@ import ../arithmetic/products { coefficient, is_combination, is_reduced, product
 // Term n is the coefficient of x^n in the power series of numerator / denominator. The rule
 // a(n) = c1 a(n-1) + c2 a(n-2) + ... has the denominator 1 - c1 x - c2 x^2 - ..., and the numerator
 // settles the first terms. Zeros at the top are kept, so that the sizes give the rule's order.
-pub data Series { numerator: List<u64>, denominator: List<u64>, modulus: Modulus }
+pub data Series {
+  numerator: List<u64>,
+  denominator: List<u64>,
+  modulus: Modulus,
+  is_prime: Bool,  // Whether the modulus is known to be prime, which makes a long jump faster
+}
   where denominator.size == numerator.size + 1
     and denominator[0] == 1
     and numerator.all(value => value < modulus)
@@ -52,7 +57,7 @@ pub fn Series.running_sums(self) -> Series {
     denominator[degree + 1] = modular.subtract(denominator[degree + 1], value, @modulus)
   }
 
-  Series { numerator, denominator, modulus: @modulus }
+  Series { numerator, denominator, modulus: @modulus, is_prime: @is_prime }
 }
 
 // Whether this series is the other one divided by 1 - x.
