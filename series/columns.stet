@@ -8,7 +8,8 @@
 // Blocks 2t and 2t + 1 are at the angles of 2t + 1 steps and its negative, where a step is a
 // quarter turn divided by r. The roots are symmetric about both axes, and the powers of Y are
 // counted from the middle chunk, so that one sum of cosines or sines serves four blocks, or two
-// chunks.
+// chunks. If the coefficients are real, each odd block is the conjugate of the one before it, so
+// only the even ones are stored and halved.
 import ../arithmetic/lattice { Lattice, Pairs }
 import ../arithmetic/vectors { Base, Complex, ComplexRow }
 import ./blocks
@@ -43,8 +44,9 @@ pub fn Columns.new(lattice: Lattice, digits: Digits, rows: Size) -> Columns<chun
   Columns { lattice, digits, rows, powers_by_root, roots_by_power, column, first_row: Pairs.zero() }
 }
 
-// Returns each block's angle, in steps.
+// Returns each stored block's angle, in steps.
 pub fn Columns.angles(self) -> List<Int> {
+  if @lattice.is_real { return List.filled_by(chunks, t => 2 * t + 1) }
   List.filled_by(2 * chunks, block => if block % 2 == 0 { block + 1 } else { -block })
 }
 
@@ -56,7 +58,7 @@ pub fn Columns.constant(self) -> u64 { @lattice.residue_for(@first_row, 0) }
 
 // Returns the blocks of a series.
 pub fn Columns.load(edit self, series: Series) -> List<ComplexRow> {
-  var values = List.filled(2 * chunks * @stride(), ComplexRow.zero())
+  var values = List.filled(@angles().size * @stride(), ComplexRow.zero())
   for column in 0..@rows / 2 {
     for chunk in 0..2 * chunks {
       @column[0][chunk] = @lattice.pairs_for(row_of(series, chunk * @rows / 2 + column))
@@ -117,10 +119,10 @@ inline fn Columns.gather(edit self, values: [ComplexRow], carry: F64, is_real: B
   var sums = [ComplexRow.zero(); chunks], differences = [ComplexRow.zero(); chunks]
   for t in 0..(chunks + 1) / 2 {
     far = chunks - 1 - t
-    (a, b) = (values[2 * t * @stride()].loaded(), values[(2 * t + 1) * @stride()].loaded())
+    (a, b) = load_pair(values, t, @stride(), is_real)
     (sums[t], differences[t]) = (a + b, a - b)
     if t < far {
-      (c, d) = (values[2 * far * @stride()].loaded(), values[(2 * far + 1) * @stride()].loaded())
+      (c, d) = load_pair(values, far, @stride(), is_real)
       (sums[t], sums[far]) = (sums[t] + (c + d), sums[t] - (c + d))
       (differences[t], differences[far]) = (differences[t] + (c - d), differences[t] - (c - d))
     }
@@ -195,9 +197,9 @@ inline fn Columns.spread(edit self, column: Size, edit values: [ComplexRow], is_
       }
 
       far = chunks - 1 - t
-      store_pair(edit out, t, @stride(), cosines[1] + cosines[0], sines[0] + sines[1])
+      store_pair(edit out, t, @stride(), cosines[1] + cosines[0], sines[0] + sines[1], is_real)
       if t < far {
-        store_pair(edit out, far, @stride(), cosines[1] - cosines[0], sines[0] - sines[1])
+        store_pair(edit out, far, @stride(), cosines[1] - cosines[0], sines[0] - sines[1], is_real)
       }
     }
   }
@@ -220,6 +222,21 @@ inline fn split_digit(
   }
 }
 
+// Returns a row of each of blocks 2t and 2t + 1.
+inline fn load_pair(
+  values: [ComplexRow],
+  t: Size,
+  stride: Size,
+  is_real: Bool,
+) -> (ComplexRow, ComplexRow) {
+  if is_real {
+    row = values[t * stride].loaded()
+    return (row.loaded(), ComplexRow { re: row.re, im: -row.im }.loaded())
+  }
+
+  (values[2 * t * stride].loaded(), values[(2 * t + 1) * stride].loaded())
+}
+
 // Stores blocks 2t and 2t + 1, and fetches their next column, which the processor wouldn't foresee.
 inline fn store_pair(
   edit values: [ComplexRow],
@@ -227,7 +244,14 @@ inline fn store_pair(
   stride: Size,
   cosines: ComplexRow,
   sines: ComplexRow,
+  is_real: Bool,
 ) {
+  if is_real {
+    values.prefetch(t * stride + 1)
+    values[t * stride].store(ComplexRow { re: cosines.re, im: sines.re })
+    return
+  }
+
   values.prefetch(2 * t * stride + 1)
   values.prefetch((2 * t + 1) * stride + 1)
   values[2 * t * stride].store(cosines + sines.times_i())
