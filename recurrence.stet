@@ -1,5 +1,5 @@
-// Finds the shortest linear rule behind a sequence modulo a prime, and jumps to terms at indexes
-// of any length.
+// Finds the shortest linear rule behind a sequence, modulo a prime or any other number, and jumps
+// to terms at indexes of any length.
 //
 //     rule = recurrence.find([0, 1, 1, 2, 3, 5, 8, 13], 1_000_000_007)
 //     answer = rule.term(big.Nat.from_u64(10).pow(300))
@@ -14,18 +14,19 @@ import ./proofs/rules
 import ./proofs/running_sums
 import ./series/berlekamp_massey
 import ./series/jump
+import ./series/reeds_sloane
 import ./series/series { Series }
 import ./stepping
 import ./wording
 
-// A linear recurrence modulo a prime, together with the terms that it starts from.
+// A linear recurrence for some modulus, together with the terms that it starts from.
 pub type Rule { series: Series, supplied_terms: Size, supplied: ProofOnly<Supplied> }
   claim rules.starts_with(@series, @supplied.terms)
 
 // The terms as the caller gave them, which only proofs read.
 spec data Supplied { terms: List<Int> }
 
-// A term or a sum modulo the prime, with how many supplied terms confirmed the rule that gave it.
+// The residue of a term or a sum, with how many supplied terms confirmed the rule that gave it.
 // It's a variant, so that a caller can't take the value without seeing whether it's a guess.
 pub type Answer = confirmed(value: u64, spare_terms: Size) | unconfirmed(value: u64)
 
@@ -38,11 +39,17 @@ Answer is Shown {
   }
 }
 
-// Finding a rule takes division, which only works modulo a prime.
+// This catches a mistyped prime. For a modulus that isn't meant to be one, use `find_modulo`.
 pub data NotPrime { modulus: u64 }
 
 NotPrime is Shown {
   fn text(self) -> Text { "the modulus {@modulus} isn't prime" }
+}
+
+pub data ModulusTooSmall { modulus: u64 }
+
+ModulusTooSmall is Shown {
+  fn text(self) -> Text { "the modulus {@modulus} is below 2" }
 }
 
 // Finds the shortest rule that gives all these terms modulo the prime. The first has index 0. They
@@ -61,7 +68,8 @@ pub fn find(terms: [Int], prime: u64) -> Rule fails NotPrime {
   rule_for(
     terms.map(term => u64(i128(term).floor_mod(modulus))),
     modulus,
-    proof_only(Supplied { terms }),
+    is_prime: true,
+    supplied: proof_only(Supplied { terms }),
   )
 }
 
@@ -77,7 +85,12 @@ pub fn find_unsigned(terms: [u64], prime: u64) -> Rule fails NotPrime {
   }
 
   modulus = checked_prime(prime)
-  rule_for(terms.map(term => term % modulus), modulus, proof_only(Supplied { terms }))
+  rule_for(
+    terms.map(term => term % modulus),
+    modulus,
+    is_prime: true,
+    supplied: proof_only(Supplied { terms }),
+  )
 }
 
 // Like `find`, for exact terms of any size.
@@ -96,8 +109,33 @@ pub fn find_big(terms: [Integer], prime: u64) -> Rule fails NotPrime {
   rule_for(
     terms.map(term => modular.reduce_big(term, modulus)),
     modulus,
-    proof_only(Supplied { terms: values }),
+    is_prime: true,
+    supplied: proof_only(Supplied { terms: values }),
   )
+}
+
+// Like `find`, for any modulus from 2 on, such as 1000 for the last three digits. Several rules may
+// then be shortest even with spare terms, but those all give the same terms and sums.
+pub fn find_modulo(terms: [Int], modulus: u64) -> Rule fails ModulusTooSmall {
+  checked = checked_modulus(modulus)
+  residues = terms.map(term => u64(i128(term).floor_mod(checked)))
+  rule_for(residues, checked, primes.is_prime(modulus), proof_only(Supplied { terms }))
+}
+
+// Like `find_modulo`, for terms that may be 2^63 or more.
+pub fn find_modulo_unsigned(terms: [u64], modulus: u64) -> Rule fails ModulusTooSmall {
+  checked = checked_modulus(modulus)
+  residues = terms.map(term => term % checked)
+  rule_for(residues, checked, primes.is_prime(modulus), proof_only(Supplied { terms }))
+}
+
+// Like `find_modulo`, for exact terms of any size.
+pub fn find_modulo_big(terms: [Integer], modulus: u64) -> Rule fails ModulusTooSmall {
+  spec values = terms.map(term => term.value())
+
+  checked = checked_modulus(modulus)
+  residues = terms.map(term => modular.reduce_big(term, checked))
+  rule_for(residues, checked, primes.is_prime(modulus), proof_only(Supplied { terms: values }))
 }
 
 fn checked_prime(modulus: u64) -> Modulus {
@@ -105,11 +143,26 @@ fn checked_prime(modulus: u64) -> Modulus {
   modulus
 }
 
-fn rule_for(residues: [u64], prime: Modulus, supplied: ProofOnly<Supplied>) -> Rule {
-  proved require rules.are_residues_of(residues, supplied.terms, prime)
+fn checked_modulus(modulus: u64) -> Modulus {
+  if modulus < 2 { fail ModulusTooSmall { modulus } }
+  modulus
+}
+
+fn rule_for(
+  residues: [u64],
+  modulus: Modulus,
+  is_prime: Bool,
+  supplied: ProofOnly<Supplied>,
+) -> Rule {
+  proved require rules.are_residues_of(residues, supplied.terms, modulus)
   claim result.is_shortest_for(supplied.terms), result.counts_spare_terms_of(supplied.terms)
 
-  series = berlekamp_massey.shortest_series(residues, prime)
+  series = if is_prime {
+    berlekamp_massey.shortest_series(residues, modulus)
+  } else {
+    reeds_sloane.shortest_series(residues, modulus)
+  }
+
   proof rules.shortest_series_has_shortest_rule(series, supplied.terms, residues)
   proof rules.spare_terms_are_predicted(series, supplied.terms, residues)
   proof rules.starts_with_unreduced(series, supplied.terms, residues)
@@ -160,8 +213,8 @@ pub fn Rule.prime(self) -> u64 { @modulus() }
 // How many earlier terms each term is made from. The rule holds from this index on.
 pub fn Rule.order(self) -> Size { @series.order() }
 
-// Returns [c1, c2, ...], where a(n) = c1 a(n-1) + c2 a(n-2) + ... modulo the prime. The list ends
-// in zeros if the sequence begins with terms that don't affect the rest.
+// Returns [c1, c2, ...], where a(n) = c1 a(n-1) + c2 a(n-2) + ... before it's reduced. The list
+// ends in zeros if the sequence begins with terms that don't affect the rest.
 pub fn Rule.coefficients(self) -> List<u64> {
   claim result == @weights()
   claim result.size == @order() and result.all(coefficient => coefficient < @modulus())

@@ -89,6 +89,20 @@ pub fn inverse(a: u64, modulus: Modulus) -> u64? {
   if is_negative { modulus - multiple } else { multiple }
 }
 
+// Returns the greatest common divisor of a and the modulus, and what a has to be multiplied by to
+// be congruent to it.
+pub fn common_divisor(a: u64, modulus: Modulus) -> (u64, u64) {
+  var divisor: u64 = modulus, rest = a
+  var multiple: u64 = 0, rest_multiple: u64 = 1
+  while rest > 0 {
+    taken = multiply(divisor / rest, rest_multiple, modulus)
+    (multiple, rest_multiple) = (rest_multiple, subtract(multiple, taken, modulus))
+    (divisor, rest) = (rest, divisor % rest)
+  }
+
+  (divisor, multiple)
+}
+
 // Whether a residue other than 0 has a square root modulo an odd prime, by Euler's criterion.
 pub fn is_square(a: u64, prime: Modulus) -> Bool { power(a, prime / 2, prime) == 1 }
 

@@ -22,6 +22,11 @@ test "a residue times its inverse is 1" (number: u64) {
 
 expect inverse(6, 15) is none
 
+test "the greatest common divisor is found as a multiple" (a: u64, modulus: Modulus) {
+  (divisor, multiple) = common_divisor(a, modulus)
+  expect divisor == a.gcd(modulus) and multiply(a, multiple, modulus) == divisor % modulus
+}
+
 test "a sum of products agrees with big integers" (pairs: List<(u64, u64)>, modulus: Modulus) {
   var sum = ProductSum(), exact = Nat.zero()
   for (a, b) in pairs {

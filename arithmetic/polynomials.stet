@@ -43,6 +43,16 @@ pub simd fn product_coefficient(a: [u64], b: [u64], degree: Size, modulus: Modul
   sum.reduce(modulus)
 }
 
+pub fn scaled(a: [u64], scale: u64, modulus: Modulus) -> List<u64> {
+  proved require is_reduced(a, modulus)
+
+  if scale == 1 { return a }
+
+  var multiple = List.filled(a.size, u64(0))
+  subtract_multiple(edit multiple, a, modular.negate(scale % modulus, modulus), modulus)
+  multiple
+}
+
 // Subtracts `scale` times b from a, with no division for each coefficient.
 pub fn subtract_multiple(edit a: [u64], b: [u64], scale: u64, modulus: Modulus) {
   require a.size == b.size, scale < modulus

@@ -9,7 +9,8 @@ import ./series { Series }
 // The smallest and the largest prime of each width, from 3 on.
 pub const edge_primes: List<u64> = find_edge_primes()
 
-// The smallest and the largest number of each width from 4 on, apart from those that are prime.
+// The smallest and the largest number of each width from 4 on, apart from those that are prime, and
+// the first modulus that the wide jump takes.
 pub const edge_composites: List<u64> = find_edge_composites()
 
 // These have d = 83, 97 and 79. The last is a square plus 79, which makes its pairs the longest.
@@ -30,7 +31,7 @@ fn find_edge_primes() -> List<u64> {
 }
 
 fn find_edge_composites() -> List<u64> {
-  var found = List<u64>()
+  var found: List<u64> = [(1 << 32) + 1]
   for bits in 3..=64 {
     found.extend([u64(1) << (bits - 1), u64.max_value() >> (64 - bits)])
   }
@@ -46,7 +47,8 @@ pub fn lattice_for(modulus: u64) -> Lattice { Lattice(modulus, primes.is_prime(m
 
 // Returns a number from -limit to limit, which is usually close to one of them.
 pub fn up_to(limit: Int, edit rng: random.Rng) -> Int {
-  gap = rng.below(if rng.below(4) == 0 { limit + 1 } else { min(limit + 1, 16) })
+  widest_gap = if rng.below(4) == 0 { limit } else { min(limit, 15) }
+  gap = Int(rng.next() % (u64(widest_gap) + 1))
   if rng.below(2) == 0 { limit - gap } else { gap - limit }
 }
 

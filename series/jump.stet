@@ -16,7 +16,7 @@ pub fn term(series: Series, index: Nat) -> u64 {
   claim result < series.modulus
   claim if avoids_floats(series.order(), series.modulus) { result == series.term(index.value()) }
 
-  is_wide = series.modulus >= 1 << 32
+  is_wide = series.modulus > 1 << 32
   match series.order() {
     0 => 0
     _ if series.modulus == 2 => binary_jump.term(series, index)
@@ -31,7 +31,7 @@ pub fn term(series: Series, index: Nat) -> u64 {
 
 // The other jumps are only tested, since the prover can't tell when a product of floats is exact.
 pub spec fn avoids_floats(order: Int, modulus: Int) -> Bool {
-  order == 0 or modulus == 2 or (order <= 4 and modulus >= 1 << 32)
+  order == 0 or modulus == 2 or (order <= 4 and modulus > 1 << 32)
 }
 
 // What's proved of a jump that avoids floats, and is taken as given of the others.
@@ -50,7 +50,7 @@ fn short_term<pairs>(series: Series, index: Nat) -> u64 {
     }
   }
 
-  if series.modulus < 1 << 32 {
+  if series.modulus <= 1 << 32 {
     narrow_jump.term<pairs>(series, index)
   } else {
     wide_jump.term<pairs>(series, index)

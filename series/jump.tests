@@ -2,8 +2,8 @@ import random
 import ./extremes { series_of }
 import ./plain_jump
 
-// Those from 2^32 up have digits of 11, 14, 16, 20 and 21 bits.
-const primes: List<u64> = [
+// The primes from 2^32 up have digits of 11, 14, 16, 20 and 21 bits.
+const moduli: List<u64> = [
   2,
   3,
   65_537,
@@ -19,6 +19,12 @@ const primes: List<u64> = [
   (1 << 61) - 1,
   2_305_843_009_213_693_967,
   18_446_744_073_709_551_557,
+  4,
+  1_000_000_000,
+  1 << 32,
+  (1 << 32) + 1,
+  1 << 63,
+  u64.max_value(),
 ]
 
 fn expect_same_as_plain(series: Series, index: u64) {
@@ -28,53 +34,53 @@ fn expect_same_as_plain(series: Series, index: u64) {
 
 test "it agrees with the plain jump" (seed: u64, index: u64) {
   var rng = random.new(seed)
-  for prime in primes {
+  for modulus in moduli {
     order = rng.between(1, 70)
-    numerator = List.filled_by(order, _ => rng.next() % prime)
-    denominator = List.filled_by(order + 1, at => if at == 0 { 1 } else { rng.next() % prime })
-    expect_same_as_plain(series_of(numerator, denominator, prime), index)
+    numerator = List.filled_by(order, _ => rng.next() % modulus)
+    denominator = List.filled_by(order + 1, at => if at == 0 { 1 } else { rng.next() % modulus })
+    expect_same_as_plain(series_of(numerator, denominator, modulus), index)
   }
 }
 
-// Returns a residue near half the prime, whose lower digits are just under half their base.
-fn with_largest_digits(prime: u64) -> u64 {
-  if prime < 1 << 32 {
-    return ((prime / 2).saturating_sub(1 << 15) | 0x7fff) % prime
+// Returns a residue near half the modulus, whose lower digits are just under half their base.
+fn with_largest_digits(modulus: u64) -> u64 {
+  if modulus <= 1 << 32 {
+    return ((modulus / 2).saturating_sub(1 << 15) | 0x7fff) % modulus
   }
 
-  base = u64(1) << (prime.bit_width() - 1).ceil_div(3)
-  (prime / 2 / (base * base) - 1) * base * base + (base / 2 - 1) * (base + 1)
+  base = u64(1) << (modulus.bit_width() - 1).ceil_div(3)
+  (modulus / 2 / (base * base) - 1) * base * base + (base / 2 - 1) * (base + 1)
 }
 
 // Random products mostly cancel, so they would hide a sum that's too large to be exact.
 test "no sum is rounded when every product is as large as it can be" {
-  prime = each(primes)
-  large = each(prime - 1, prime / 2, with_largest_digits(prime))
-  odd_coefficient = each(0, (prime - large) % prime)
+  modulus = each(moduli)
+  large = each(modulus - 1, modulus / 2, with_largest_digits(modulus))
+  odd_coefficient = each(0, (modulus - large) % modulus)
   for order in 1..=130 {
     var denominator = List.filled(order + 1, large)
     for degree in 1..order + 1 by 2 { denominator[degree] = odd_coefficient }
     denominator[0] = 1
 
-    series = series_of(List.filled(order, large), denominator, prime)
+    series = series_of(List.filled(order, large), denominator, modulus)
     expect_same_as_plain(series, 1000)
     expect_same_as_plain(series, 1001)
   }
 }
 
-// A residue just under the prime is only small once it's been made negative. An odd one is used, so
-// that its sums need every bit.
+// A residue just under the modulus is only small once it's been made negative. An odd one is used,
+// so that its sums need every bit.
 test "no sum is rounded when the numerator and the denominator are large in different ways" {
-  prime = each(primes)
-  (near_prime, near_half) = (prime - 2, with_largest_digits(prime))
+  modulus = each(moduli)
+  (near_modulus, near_half) = (modulus - 2, with_largest_digits(modulus))
   order = 2 * most_pairs - 1
-  for (top, bottom) in [(near_prime, near_half), (near_half, near_prime)] {
-    for odd_coefficient in [bottom, (prime - bottom) % prime] {
+  for (top, bottom) in [(near_modulus, near_half), (near_half, near_modulus)] {
+    for odd_coefficient in [bottom, (modulus - bottom) % modulus] {
       var denominator = List.filled(order + 1, bottom)
       for degree in 1..order + 1 by 2 { denominator[degree] = odd_coefficient }
       denominator[0] = 1
 
-      series = series_of(List.filled(order, top), denominator, prime)
+      series = series_of(List.filled(order, top), denominator, modulus)
       expect_same_as_plain(series, 1000)
       expect_same_as_plain(series, 1001)
     }

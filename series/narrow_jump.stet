@@ -1,4 +1,4 @@
-// The jump that jump.stet describes, for a short rule modulo a number below 2^32.
+// The jump that jump.stet describes, for a short rule and a modulus of up to 2^32.
 //
 // A residue is a float from about -p/2 to p/2. Each of Q's is split into its low 16 bits and the
 // rest, so that a sum of products accumulates exactly in two floats, and is reduced only once.
@@ -13,7 +13,7 @@ const base = 65_536
 type Denominator { whole: Padded, low: Padded, high: Padded }
 
 pub fn term<pairs>(series: Series, index: Nat) -> u64 {
-  require series.order() < 2 * pairs <= 2 * most_pairs, series.modulus < 1 << 32
+  require series.order() < 2 * pairs <= 2 * most_pairs, series.modulus <= 1 << 32
 
   // Neither part's sums outgrow a float, as long as `reduce` keeps to its limit.
   spec largest = largest_residue(Int(series.modulus))

@@ -1,31 +1,32 @@
 import random
-import ./extremes { edge_primes, one_row_series, up_to, whole }
+import ./extremes { edge_composites, edge_primes, one_row_series, up_to, whole }
 
 test "a jump starts from residues that the bounds allow" (seed: u64) {
   var rng = random.new(seed)
   var p = Padded.zero()
   var q = Denominator { whole: Padded.zero(), low: Padded.zero(), high: Padded.zero() }
-  for prime in edge_primes.filter(prime => prime < 1 << 32) {
-    load(one_row_series(prime, edit rng), 1, edit p, edit q)
+  for modulus in (edge_primes + edge_composites).filter(modulus => modulus <= 1 << 32) {
+    load(one_row_series(modulus, edit rng), 1, edit p, edit q)
     for lane in 0..lanes {
-      expect p.coefficient(lane).abs() <= largest_residue(Int(prime))
-      expect q.whole.coefficient(lane).abs() <= largest_residue(Int(prime))
+      expect p.coefficient(lane).abs() <= largest_residue(Int(modulus))
+      expect q.whole.coefficient(lane).abs() <= largest_residue(Int(modulus))
     }
   }
 }
 
 test "the largest sums are reduced exactly, to residues that the bounds allow" (seed: u64) {
   var rng = random.new(seed)
-  for prime in edge_primes.filter(prime => prime < 1 << 32) {
-    largest = largest_residue(Int(prime))
+  for modulus in (edge_primes + edge_composites).filter(modulus => modulus <= 1 << 32) {
+    largest = largest_residue(Int(modulus))
     high = i128(up_to(2 * most_pairs * largest * largest.ceil_div(base), edit rng)) * base
     any_low = up_to(2 * most_pairs * largest * base / 2, edit rng)
 
-    // The quotient is likeliest to be wrong when the sum is halfway between multiples of the prime.
-    halfway = any_low - (high + any_low) % prime + i128(prime / 2) * any_low.sign()
+    // The quotient is likeliest to be wrong when the sum is halfway between multiples of the
+    // modulus.
+    halfway = any_low - (high + any_low) % modulus + i128(modulus / 2) * any_low.sign()
     for low in [i128(any_low), halfway + up_to(1 << rng.below(18), edit rng)] {
-      residue = whole(reduce(Row.of(F64(high)), Row.of(F64(low)), F64(prime)).lanes[0])
-      expect (high + low - residue) % prime == 0
+      residue = whole(reduce(Row.of(F64(high)), Row.of(F64(low)), F64(modulus)).lanes[0])
+      expect (high + low - residue) % modulus == 0
       expect residue.abs() <= largest
     }
   }

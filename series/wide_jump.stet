@@ -1,4 +1,4 @@
-// The jump that jump.stet describes, for a short rule modulo 2^32 or more.
+// The jump that jump.stet describes, for a short rule and a modulus above 2^32.
 //
 // A residue is from about -p/2 to p/2, and has three digits of up to 21 bits. Read as a quadratic
 // in the base, it's held as its values at five points, since those settle a product of two of them
@@ -25,7 +25,7 @@ type Fraction = [Values; 2]
 
 // This isn't `simd`, so that the vector code isn't inlined into a copy for each size.
 pub fn term<pairs>(series: Series, index: Nat) -> u64 {
-  require series.order() < 2 * pairs <= 2 * most_pairs, series.modulus >= 1 << 32
+  require series.order() < 2 * pairs <= 2 * most_pairs, series.modulus > 1 << 32
 
   // No sum outgrows a float, as long as `reduce` keeps to its limits.
   proved require halving.sums_fit(largest_value(series.modulus), largest_value(series.modulus))

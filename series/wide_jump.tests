@@ -1,6 +1,6 @@
 import random
 import ../arithmetic/modular
-import ./extremes { edge_primes, one_row_series, up_to, whole }
+import ./extremes { edge_composites, edge_primes, one_row_series, up_to, whole }
 
 fn Reducer.digit_limits(self) -> [Int; 3] {
   half = 1 << (@digit_bits - 1)
@@ -26,9 +26,9 @@ fn Reducer.expect_in_bounds(self, values: Values, lane: Size) {
 test "a jump starts from digits that the bounds allow" (seed: u64) {
   var rng = random.new(seed)
   var fraction = [[Padded.zero(); points]; 2]
-  for prime in edge_primes.filter(prime => prime >= 1 << 32) {
-    reducer = Reducer(prime)
-    reducer.load(one_row_series(prime, edit rng), 1, edit fraction)
+  for modulus in (edge_primes + edge_composites).filter(modulus => modulus > 1 << 32) {
+    reducer = Reducer(modulus)
+    reducer.load(one_row_series(modulus, edit rng), 1, edit fraction)
     for values in fraction {
       for lane in 0..lanes { reducer.expect_in_bounds(values, lane) }
     }
@@ -37,8 +37,8 @@ test "a jump starts from digits that the bounds allow" (seed: u64) {
 
 test "the largest sums are reduced exactly, to digits that the bounds allow" (seed: u64) {
   var rng = random.new(seed)
-  for prime in edge_primes.filter(prime => prime >= 1 << 32) {
-    reducer = Reducer(prime)
+  for modulus in (edge_primes + edge_composites).filter(modulus => modulus > 1 << 32) {
+    reducer = Reducer(modulus)
     (a, b) = (reducer.largest_row(edit rng), reducer.largest_row(edit rng))
 
     // Each sum has the same product over and over. An odd count keeps its lowest bit in use.
@@ -53,9 +53,10 @@ test "the largest sums are reduced exactly, to digits that the bounds allow" (se
     reducer.reduce_rows(sums, 1, edit reduced)
     for lane in 0..lanes {
       reducer.expect_in_bounds(a, lane)
-      product = modular.multiply(reducer.residue(a, lane), reducer.residue(b, lane), prime)
+      product = modular.multiply(reducer.residue(a, lane), reducer.residue(b, lane), modulus)
       for side, count in counts {
-        expect reducer.residue(reduced[side], lane) == modular.multiply(product, u64(count), prime)
+        expect reducer.residue(reduced[side], lane)
+          == modular.multiply(product, u64(count), modulus)
         reducer.expect_in_bounds(reduced[side], lane)
       }
     }

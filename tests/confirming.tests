@@ -32,7 +32,7 @@ test "the spare terms are predicted by a rule that never saw them" (seed: u64) {
 
     blind = recurrence.find_unsigned(terms[..terms.size - rule.spare_terms()], prime)
     first = terms[..blind.order()]
-    predicted = plain.Sequence { first, coefficients: blind.coefficients(), prime }
+    predicted = plain.Sequence { first, coefficients: blind.coefficients(), modulus: prime }
     expect predicted.terms(terms.size) == terms
   }
 }

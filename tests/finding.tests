@@ -8,7 +8,7 @@ fn expect_shortest_rule(terms: [u64], prime: u64) {
   order = rule.order()
   expect rule.prime() == prime and rule.modulus() == prime and rule.coefficients().size == order
 
-  found = Sequence { first: terms[..order], coefficients: rule.coefficients(), prime }
+  found = Sequence { first: terms[..order], coefficients: rule.coefficients(), modulus: prime }
   expect found.terms(terms.size) == terms
 
   // A still shorter rule would be one of these too, with zeros added.

@@ -9,19 +9,36 @@ pub const primes: List<u64> = [
   9_223_372_036_854_775_783, 9_223_372_036_854_775_837, 18_446_744_073_709_551_557,
 ]
 
-pub fn add(a: u64, b: u64, prime: u64) -> u64 { u64((i128(a) + b) % prime) }
+// Small ones, the usual ones, and those with the most, the largest and the most repeated factors.
+pub const composites: List<u64> = [
+  4,
+  12,
+  561,
+  1000,
+  1_000_000_000,
+  1 << 32,
+  1 << 63,
+  u64(3).pow(40),
+  u64(6).pow(24),
+  614_889_782_588_491_410,  // The first fifteen primes
+  u64(4_294_967_291) * 4_294_967_291,
+  u64(4_294_967_291) * 4_294_967_279,
+  u64.max_value(),
+]
 
-pub fn multiply(a: u64, b: u64, prime: u64) -> u64 {
+pub fn add(a: u64, b: u64, modulus: u64) -> u64 { u64((i128(a) + b) % modulus) }
+
+pub fn multiply(a: u64, b: u64, modulus: u64) -> u64 {
   product = u128.mul_wide(a, b)
-  product.high.div_wide(product.low, prime).1
+  product.high.div_wide(product.low, modulus).1
 }
 
-fn add_product(edit sum: u64, a: u64, b: u64, prime: u64) {
-  sum = add(sum, multiply(a, b, prime), prime)
+fn add_product(edit sum: u64, a: u64, b: u64, modulus: u64) {
+  sum = add(sum, multiply(a, b, modulus), modulus)
 }
 
 // After its first terms, a(n) = coefficients[0] a(n-1) + coefficients[1] a(n-2) + ...
-pub data Sequence { first: List<u64>, coefficients: List<u64>, prime: u64 }
+pub data Sequence { first: List<u64>, coefficients: List<u64>, modulus: u64 }
 
 // Returns the first terms, by stepping.
 pub fn Sequence.terms(self, count: Size) -> List<u64> {
@@ -29,7 +46,7 @@ pub fn Sequence.terms(self, count: Size) -> List<u64> {
   while terms.size < count {
     var next: u64 = 0
     for back, coefficient in @coefficients {
-      add_product(edit next, coefficient, terms[terms.size - 1 - back], @prime)
+      add_product(edit next, coefficient, terms[terms.size - 1 - back], @modulus)
     }
 
     terms.push(next)
@@ -49,13 +66,13 @@ pub fn Sequence.starting_at(self, index: Nat) -> Sequence {
     shift = Int(index.has_bit(bit))
     var square = List.filled(2 * order, u64(0))
     for i, a in weights {
-      for j, b in weights { add_product(edit square[i + j + shift], a, b, @prime) }
+      for j, b in weights { add_product(edit square[i + j + shift], a, b, @modulus) }
     }
 
     for at in reverse order..2 * order {
       weight = square[at]
       for back, coefficient in @coefficients {
-        add_product(edit square[at - 1 - back], weight, coefficient, @prime)
+        add_product(edit square[at - 1 - back], weight, coefficient, @modulus)
       }
     }
 
@@ -66,7 +83,7 @@ pub fn Sequence.starting_at(self, index: Nat) -> Sequence {
   var first = List.filled(order, u64(0))
   for gap in 0..order {
     for at, weight in weights {
-      add_product(edit first[gap], weight, early[gap + at], @prime)
+      add_product(edit first[gap], weight, early[gap + at], @modulus)
     }
   }
 
@@ -74,18 +91,24 @@ pub fn Sequence.starting_at(self, index: Nat) -> Sequence {
 }
 
 // Whether any rule of this order gives the terms. Each term after the first few is a linear
-// equation in the coefficients, and Gaussian elimination shows whether those have a solution.
-pub fn has_rule_of_order(terms: [u64], order: Size, prime: u64) -> Bool {
+// equation in the coefficients, and elimination shows whether those have a solution.
+pub fn has_rule_of_order(terms: [u64], order: Size, modulus: u64) -> Bool {
   var equations = List<List<u64>>()
   for at in order..terms.size { equations.push(copy terms[at - order..at + 1]) }
   for column in 0..order {
-    found = equations.find_where(equation => equation[column] != 0) else continue
-    pivot = equations.remove(found)
+    // The pivot starts as "modulus times this coefficient is 0". Euclid's algorithm then clears
+    // the column without dividing, and leaves a pivot that can be met whenever the others are.
+    var pivot = List.filled(order + 1, u64(0))
+    pivot[column] = modulus
     for edit equation in equations {
-      minus_factor = prime - equation[column]
-      for i in 0..=order {
-        scaled = multiply(equation[i], pivot[column], prime)
-        equation[i] = add(scaled, multiply(pivot[i], minus_factor, prime), prime)
+      while equation[column] != 0 {
+        minus_times = modulus - pivot[column] / equation[column]
+        pivot[column] %= equation[column]
+        for i in column + 1..=order {
+          add_product(edit pivot[i], equation[i], minus_times, modulus)
+        }
+
+        swap(edit pivot, edit equation)
       }
     }
   }
@@ -94,15 +117,36 @@ pub fn has_rule_of_order(terms: [u64], order: Size, prime: u64) -> Bool {
 }
 
 // Zeros and the largest residue are favored, since they cause the odd cases.
-pub fn random_residues(edit rng: random.Rng, count: Size, prime: u64) -> List<u64> {
+pub fn random_residues(edit rng: random.Rng, count: Size, modulus: u64) -> List<u64> {
   List.filled_by(count, _ => match rng.below(6) {
     0 => 0
-    1 => prime - 1
-    else => rng.next() % prime
+    1 => modulus - 1
+    else => rng.next() % modulus
   })
 }
 
-pub fn random_sequence(edit rng: random.Rng, order: Size, prime: u64) -> Sequence {
-  first = random_residues(edit rng, order, prime)
-  Sequence { first, coefficients: random_residues(edit rng, order, prime), prime }
+pub fn random_sequence(edit rng: random.Rng, order: Size, modulus: u64) -> Sequence {
+  first = random_residues(edit rng, order, modulus)
+  Sequence { first, coefficients: random_residues(edit rng, order, modulus), modulus }
+}
+
+// Returns residues that share any number of factors with one of `composites`.
+pub fn awkward_residues(edit rng: random.Rng, count: Size, modulus: u64) -> List<u64> {
+  factors = [u64(2), 3, 5, 7, 11, 17, 641, 4_294_967_279, 4_294_967_291].filter(
+    factor => modulus % factor == 0
+  )
+  most_factors = 1 << rng.below(7)
+  var residues = random_residues(edit rng, count, modulus)
+  for edit residue in residues {
+    for _ in 0..rng.between(0, min(most_factors, modulus.bit_width())) {
+      residue = multiply(residue, factors[rng.below(factors.size)], modulus)
+    }
+  }
+
+  residues
+}
+
+pub fn awkward_sequence(edit rng: random.Rng, order: Size, modulus: u64) -> Sequence {
+  first = awkward_residues(edit rng, order, modulus)
+  Sequence { first, coefficients: awkward_residues(edit rng, order, modulus), modulus }
 }
