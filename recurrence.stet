@@ -117,6 +117,14 @@ pub fn find_big(terms: [Integer], prime: u64) -> Rule fails NotPrime {
 // Like `find`, for any modulus from 2 on, such as 1000 for the last three digits. Several rules may
 // then be shortest even with spare terms, but those all give the same terms and sums.
 pub fn find_modulo(terms: [Int], modulus: u64) -> Rule fails ModulusTooSmall {
+  claim fails == (modulus < 2)
+  claim never panics except [berlekamp_massey.composite_got_through]
+  claim terminates
+  claim if succeeds { result.is_shortest_for(terms) }
+  claim if succeeds {
+    result.modulus() == modulus and result.counts_spare_terms_of(terms)
+  }
+
   checked = checked_modulus(modulus)
   residues = terms.map(term => u64(i128(term).floor_mod(checked)))
   rule_for(residues, checked, primes.is_prime(modulus), proof_only(Supplied { terms }))
@@ -124,6 +132,14 @@ pub fn find_modulo(terms: [Int], modulus: u64) -> Rule fails ModulusTooSmall {
 
 // Like `find_modulo`, for terms that may be 2^63 or more.
 pub fn find_modulo_unsigned(terms: [u64], modulus: u64) -> Rule fails ModulusTooSmall {
+  claim fails == (modulus < 2)
+  claim never panics except [berlekamp_massey.composite_got_through]
+  claim terminates
+  claim if succeeds { result.is_shortest_for(terms) }
+  claim if succeeds {
+    result.modulus() == modulus and result.counts_spare_terms_of(terms)
+  }
+
   checked = checked_modulus(modulus)
   residues = terms.map(term => term % checked)
   rule_for(residues, checked, primes.is_prime(modulus), proof_only(Supplied { terms }))
@@ -132,6 +148,13 @@ pub fn find_modulo_unsigned(terms: [u64], modulus: u64) -> Rule fails ModulusToo
 // Like `find_modulo`, for exact terms of any size.
 pub fn find_modulo_big(terms: [Integer], modulus: u64) -> Rule fails ModulusTooSmall {
   spec values = terms.map(term => term.value())
+  claim fails == (modulus < 2)
+  claim never panics except [berlekamp_massey.composite_got_through]
+  claim terminates
+  claim if succeeds { result.is_shortest_for(values) }
+  claim if succeeds {
+    result.modulus() == modulus and result.counts_spare_terms_of(values)
+  }
 
   checked = checked_modulus(modulus)
   residues = terms.map(term => modular.reduce_big(term, checked))

@@ -92,15 +92,48 @@ pub fn inverse(a: u64, modulus: Modulus) -> u64? {
 // Returns the greatest common divisor of a and the modulus, and what a has to be multiplied by to
 // be congruent to it.
 pub fn common_divisor(a: u64, modulus: Modulus) -> (u64, u64) {
+  claim result.0 > 0 and a % result.0 == 0 and modulus % result.0 == 0
+  claim congruent(result.1 * a, result.0, modulus)
+
   var divisor: u64 = modulus, rest = a
   var multiple: u64 = 0, rest_multiple: u64 = 1
   while rest > 0 {
-    taken = multiply(divisor / rest, rest_multiple, modulus)
-    (multiple, rest_multiple) = (rest_multiple, subtract(multiple, taken, modulus))
+    decreases rest
+    invariant divisor > 0 and gcd(divisor, rest) == gcd(modulus, a)
+    invariant multiple < modulus and congruent(multiple * a, divisor, modulus)
+    invariant rest_multiple < modulus and congruent(rest_multiple * a, rest, modulus)
+
+    times = divisor / rest
+    next_multiple = subtract(multiple, multiply(times, rest_multiple, modulus), modulus)
+    proof {
+      congruence.subtracting_residue(multiple, times * rest_multiple, modulus)
+      congruence.scale_congruence(a, next_multiple, multiple - times * rest_multiple, modulus)
+      congruence.scale_congruence(times, rest_multiple * a, rest, modulus)
+      congruence.add_congruences(
+        multiple * a,
+        divisor,
+        times * (rest_multiple * a),
+        times * rest,
+        modulus,
+      )
+    }
+
+    (multiple, rest_multiple) = (rest_multiple, next_multiple)
     (divisor, rest) = (rest, divisor % rest)
   }
 
   (divisor, multiple)
+}
+
+spec fn gcd(a: Int, b: Int) -> Int {
+  require a > 0, b >= 0
+  decreases b
+  claim result > 0 and a % result == 0 and b % result == 0
+
+  if b == 0 { return a }
+  divisor = gcd(b, a % b)
+  proof division_is_unique(a, divisor, a / b * (b / divisor) + a % b / divisor, 0)
+  divisor
 }
 
 // Whether a residue other than 0 has a square root modulo an odd prime, by Euler's criterion.

@@ -45,11 +45,19 @@ pub simd fn product_coefficient(a: [u64], b: [u64], degree: Size, modulus: Modul
 
 pub fn scaled(a: [u64], scale: u64, modulus: Modulus) -> List<u64> {
   proved require is_reduced(a, modulus)
+  claim result.size == a.size
+    and every k in 0..a.size { result[k] == residue(scale * a[k], modulus) }
 
   if scale == 1 { return a }
 
   var multiple = List.filled(a.size, u64(0))
-  subtract_multiple(edit multiple, a, modular.negate(scale % modulus, modulus), modulus)
+  negated = modular.negate(scale % modulus, modulus)
+  subtract_multiple(edit multiple, a, negated, modulus)
+  prove every k in 0..a.size { multiple[k] == residue(scale * a[k], modulus) } by {
+    congruence.add_congruences(0, 0, scale % modulus, scale, modulus)
+    congruence.scale_congruence(-Int(a[k]), negated, -Int(scale), modulus)
+  }
+
   multiple
 }
 

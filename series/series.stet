@@ -100,7 +100,10 @@ pub spec fn expands(p: [Int], q: [Int], terms: [Int], m: Int) -> Bool {
 
 // Whether the rule that has this denominator gives the first `count` terms, modulo m.
 pub spec fn fits(q: [Int], terms: [Int], count: Int, m: Int) -> Bool {
-  q.size > 0
-    and q[0] == 1
-    and every n in q.size - 1..count { congruent(product_at(q, terms, n), 0, m) }
+  q.size > 0 and q[0] == 1 and annihilates(q, terms, count, m)
+}
+
+// The same, for a rule that may have any multiplier on a(n).
+pub spec fn annihilates(q: [Int], terms: [Int], count: Int, m: Int) -> Bool {
+  every n in q.size - 1..count { congruent(product_at(q, terms, n), 0, m) }
 }
