@@ -12,6 +12,7 @@ import ./arithmetic/modular { Modulus }
 import ./arithmetic/primes
 import ./proofs/rules
 import ./proofs/running_sums
+import ./proofs/ties
 import ./series/berlekamp_massey
 import ./series/jump
 import ./series/reeds_sloane
@@ -21,7 +22,7 @@ import ./wording
 
 // A linear recurrence for some modulus, together with the terms that it starts from.
 pub type Rule { series: Series, supplied_terms: Size, supplied: ProofOnly<Supplied> }
-  claim rules.starts_with(@series, @supplied.terms)
+  claim rules.starts_with(@series, @supplied.terms) and @supplied_terms == @supplied.terms.size
 
 // The terms as the caller gave them, which only proofs read.
 spec data Supplied { terms: List<Int> }
@@ -118,6 +119,10 @@ pub fn find_big(terms: [Integer], prime: u64) -> Rule fails NotPrime {
 // then be shortest even with spare terms, but those all give the same terms and sums.
 pub fn find_modulo(terms: [Int], modulus: u64) -> Rule fails ModulusTooSmall {
   claim fails == (modulus < 2)
+  claim if congruence.is_prime(modulus) {
+    succeeds and result.weights() == find(terms, modulus).weights()
+  }
+
   claim never panics except [berlekamp_massey.composite_got_through]
   claim terminates
   claim if succeeds { result.is_shortest_for(terms) }
@@ -133,6 +138,10 @@ pub fn find_modulo(terms: [Int], modulus: u64) -> Rule fails ModulusTooSmall {
 // Like `find_modulo`, for terms that may be 2^63 or more.
 pub fn find_modulo_unsigned(terms: [u64], modulus: u64) -> Rule fails ModulusTooSmall {
   claim fails == (modulus < 2)
+  claim if congruence.is_prime(modulus) {
+    succeeds and result.weights() == find_unsigned(terms, modulus).weights()
+  }
+
   claim never panics except [berlekamp_massey.composite_got_through]
   claim terminates
   claim if succeeds { result.is_shortest_for(terms) }
@@ -149,6 +158,10 @@ pub fn find_modulo_unsigned(terms: [u64], modulus: u64) -> Rule fails ModulusToo
 pub fn find_modulo_big(terms: [Integer], modulus: u64) -> Rule fails ModulusTooSmall {
   spec values = terms.map(term => term.value())
   claim fails == (modulus < 2)
+  claim if congruence.is_prime(modulus) {
+    succeeds and result.weights() == find_big(terms, modulus).weights()
+  }
+
   claim never panics except [berlekamp_massey.composite_got_through]
   claim terminates
   claim if succeeds { result.is_shortest_for(values) }
@@ -197,10 +210,15 @@ fn rule_for(
 pub fn Rule.term(self, index: Nat) -> Answer {
   claim result.reports(@spare_terms())
   claim result.value() < @modulus()
+  claim if result is :confirmed(_, _) { @ties_agree_through(index) }
 
   // It's what stepping gives. If the jump uses floats, that it's exact is only tested.
   claim if jump.avoids_floats(@order(), @modulus()) or jump.is_exact(@series, index) {
     result.value() == @stepped_through(index)[index.value()]
+  }
+
+  proof if @is_confirmed() {
+    ties.settled_rules_agree(@series, @supplied.terms, index.value() + 1)
   }
 
   proof rules.stepping_expands_series(@series, @supplied.terms, index.value())
@@ -211,6 +229,7 @@ pub fn Rule.term(self, index: Nat) -> Answer {
 pub fn Rule.sum_through(self, index: Nat) -> Answer {
   claim result.reports(@spare_terms())
   claim result.value() < @modulus()
+  claim if result is :confirmed(_, _) { @ties_agree_through(index) }
 
   // It's what adding up the stepped terms gives. The jump is along a rule that's one longer.
   claim if jump.avoids_floats(@order() + 1, @modulus())
@@ -219,6 +238,10 @@ pub fn Rule.sum_through(self, index: Nat) -> Answer {
   }
 
   sums = @series.running_sums()
+  proof if @is_confirmed() {
+    ties.settled_rules_agree(@series, @supplied.terms, index.value() + 1)
+  }
+
   proof rules.stepping_expands_series(@series, @supplied.terms, index.value())
   proof running_sums.terms_are_sums(sums, @series, @stepped_through(index))
   @answer(jump.term(sums, index))
@@ -273,6 +296,11 @@ pub spec fn Rule.is_shortest_for(self, terms: [Int]) -> Bool {
 // Returns a(0) to a(index), by stepping from the supplied terms.
 pub spec fn Rule.stepped_through(self, index: Nat) -> [Int] {
   stepping.stepped(@weights(), @supplied.terms, index.value() + 1, @modulus())
+}
+
+// Every rule as short that fits the supplied terms gives the same a(0) to a(index).
+pub spec fn Rule.ties_agree_through(self, index: Nat) -> Bool {
+  stepping.ties_agree(@weights(), @supplied.terms, index.value() + 1, @modulus())
 }
 
 pub spec fn Answer.value(self) -> Int {

@@ -38,3 +38,15 @@ pub spec fn stepped(rule: [Int], start: [Int], count: Int, modulus: Int) -> [Int
   earlier = stepped(rule, start, n, modulus)
   earlier + [residue(if n < rule.size { start[n] } else { predicted(rule, earlier, n) }, modulus)]
 }
+
+// Whether every rule as short as this one that fits the terms steps to the same first `count`
+// terms.
+pub spec fn ties_agree(rule: [Int], terms: [Int], count: Int, modulus: Int) -> Bool {
+  require modulus > 0, rule.size <= terms.size
+
+  every other: List<u64> {
+    if other.size <= rule.size and reproduces(other, terms, modulus) {
+      stepped(other, terms, count, modulus) == stepped(rule, terms, count, modulus)
+    }
+  }
+}

@@ -95,7 +95,7 @@ pub proof fn stepping_expands_series(series: Series, start: [Int], last: Int) {
   expansions.expansion_is_unique(p, q, terms, last, modulus)
 }
 
-proof fn stepping_follows_rule(rule: [Int], start: [Int], count: Int, m: Int) {
+pub proof fn stepping_follows_rule(rule: [Int], start: [Int], count: Int, m: Int) {
   require m > 0, rule.size <= start.size
 
   spec terms = stepped(rule, start, count, m)
