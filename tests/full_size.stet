@@ -21,9 +21,22 @@ const primes: List<u64> = [
   18_446_744_073_709_551_557,
 ]
 
-fn multiply(a: u64, b: u64, prime: u64) -> u64 {
+// Each of these has one of its factors beside it.
+const composites: List<(u64, u64)> = [
+  (1000, 125),
+  (1_000_000_000, 1000),
+  (1 << 32, 1 << 16),
+  (1 << 63, 1 << 32),
+  (u64(3).pow(40), u64(3).pow(28)),
+  (614_889_782_588_491_410, 30_030),  // The first fifteen primes, and the first six
+  (4_294_967_291 * 4_294_967_291, 4_294_967_291),
+  (4_294_967_291 * 4_294_967_279, 4_294_967_279),
+  (u64.max_value(), 6_700_417),
+]
+
+fn multiply(a: u64, b: u64, modulus: u64) -> u64 {
   product = u128.mul_wide(a, b)
-  product.high.div_wide(product.low, prime).1
+  product.high.div_wide(product.low, modulus).1
 }
 
 fn power_modulo(base: u64, exponent: Nat, modulus: Nat) -> i128 {
@@ -57,38 +70,63 @@ fn matches_closed_forms(order: Size, prime: u64) -> Bool {
   rule.term(index) == Answer.confirmed(term, 2) and rule.sum_through(index) == :confirmed(sum, 2)
 }
 
-fn matches_stepping(order: Size, prime: u64, edit rng: random.Rng) -> Bool {
-  coefficients = List.filled_by(order, _ => rng.next() % prime)
-  var terms = List.filled_by(order, _ => rng.next() % prime)
-  for at in order..2 * order + 100 + rng.below(100) {
+// Steps from these first terms, by a random rule whose order is their number.
+fn stepped(take terms: List<u64>, count: Size, modulus: u64, edit rng: random.Rng) -> List<u64> {
+  coefficients = List.filled_by(terms.size, _ => rng.next() % modulus)
+  for at in coefficients.size..count {
     var next: i128 = 0
     for back, coefficient in coefficients {
-      next += multiply(coefficient, terms[at - 1 - back], prime)
+      next += multiply(coefficient, terms[at - 1 - back], modulus)
     }
 
-    terms.push(u64(next % prime))
+    terms.push(u64(next % modulus))
   }
 
-  rule = recurrence.find_unsigned(terms[..2 * order + 1], prime)
+  terms
+}
+
+fn matches_stepping(order: Size, modulus: u64, edit rng: random.Rng) -> Bool {
+  first = List.filled_by(order, _ => rng.next() % modulus)
+  count = 2 * order + 100 + rng.below(100)
+  terms = stepped(first, count, modulus, edit rng)
+  rule = recurrence.find_modulo_unsigned(terms[..2 * order + 1], modulus)
   last = Nat.from_u64(u64(terms.size - 1))
-  sum = u64(terms.sum(term => i128(term)) % prime)
+  sum = u64(terms.sum(term => i128(term)) % modulus)
   rule.term(last) == Answer.confirmed(terms[terms.size - 1], rule.spare_terms())
     and rule.sum_through(last) == :confirmed(sum, rule.spare_terms())
 }
 
 // A cycle of odd length makes the answer depend on every bit of the index.
-fn matches_cycle(period: Size, prime: u64, edit rng: random.Rng) -> Bool {
-  cycle = List.filled_by(period, at => if at < 2 { u64(at) } else { rng.next() % prime })
-  rule = recurrence.find_unsigned(cycle + cycle + cycle, prime)
+fn matches_cycle(period: Size, modulus: u64, edit rng: random.Rng) -> Bool {
+  cycle = List.filled_by(period, at => if at < 2 { u64(at) } else { rng.next() % modulus })
+  rule = recurrence.find_modulo_unsigned(cycle + cycle + cycle, modulus)
 
   laps = Nat.from_bytes(rng.bytes(12_500))
   last = rng.below(period)
-  index = laps.mul(Nat.from_u64(prime)).mul(Nat.from_u64(u64(period))).add(Nat.from_u64(u64(last)))
+  index =
+    laps.mul(Nat.from_u64(modulus)).mul(Nat.from_u64(u64(period))).add(Nat.from_u64(u64(last)))
 
-  // The count of whole cycles is a multiple of the prime, so they add up to 0.
-  sum = u64(cycle[..=last].sum(term => i128(term)) % prime)
+  // The count of whole cycles is a multiple of the modulus, so they add up to 0.
+  sum = u64(cycle[..=last].sum(term => i128(term)) % modulus)
   rule.term(index) == Answer.confirmed(cycle[last], rule.spare_terms())
     and rule.sum_through(index) == :confirmed(sum, rule.spare_terms())
+}
+
+// Finds a rule of order 2,000 from 4,100 terms. Modulo a factor, its distant term has to be what
+// that factor's own rule gives.
+fn matches_factor(modulus: u64, factor: u64, edit rng: random.Rng) -> Bool {
+  // The slowest terms to find a rule for are those that lose their small factors one at a time.
+  var first = List.filled_by(2000, _ => rng.next() % modulus)
+  for at in 0..first.size {
+    for _ in 0..(1999 - at) / 31 { first[at] = multiply(first[at], 30, modulus) }
+  }
+
+  terms = stepped(first, 4100, modulus, edit rng)
+  index = Nat.from_u64(3).pow(2095)
+  recurrence.find_modulo_unsigned(terms, modulus).term(index) is :confirmed(value, spare_terms)
+    and recurrence.find_modulo_unsigned(terms, factor).term(index) is :confirmed(expected, _)
+    and value % factor == expected
+    and spare_terms >= 100
 }
 
 fn main() -> u8 {
@@ -115,14 +153,29 @@ fn main() -> u8 {
   }
 
   // These reach each kind of jump. Modulo 2, a wrong one would often be right by chance.
-  for (prime, tries) in [(u64(2), 20), (1_000_000_007, 1), (18_446_744_073_709_551_557, 1)] {
+  for modulus in [u64(2), 1_000_000_007, 18_446_744_073_709_551_557, 1 << 32, u64.max_value()] {
+    tries = if modulus == 2 { 20 } else { 1 }
     for period in [3, 11, 79, 269] {
       for _ in 0..tries {
-        if not matches_cycle(period, prime, edit rng) {
-          Log.line("a cycle of {period} terms modulo {prime} is wrong at a very long index")
+        if not matches_cycle(period, modulus, edit rng) {
+          Log.line("a cycle of {period} terms modulo {modulus} is wrong at a very long index")
           return 1
         }
       }
+    }
+  }
+
+  for (modulus, factor) in composites {
+    for order in orders.filter(order => order < 2000) {
+      if not matches_stepping(order, modulus, edit rng) {
+        Log.line("order {order} modulo {modulus} differs from stepping")
+        return 1
+      }
+    }
+
+    if not matches_factor(modulus, factor, edit rng) {
+      Log.line("order 2,000 modulo {modulus} differs from the answer modulo {factor}")
+      return 1
     }
   }
 
