@@ -100,6 +100,8 @@ pub fn common_divisor(a: u64, modulus: Modulus) -> (u64, u64) {
   while rest > 0 {
     decreases rest
     invariant divisor > 0 and gcd(divisor, rest) == gcd(modulus, a)
+
+    // Each of Euclid's remainders is congruent to a known multiple of a.
     invariant multiple < modulus and congruent(multiple * a, divisor, modulus)
     invariant rest_multiple < modulus and congruent(rest_multiple * a, rest, modulus)
 

@@ -54,7 +54,6 @@ pub fn scaled(a: [u64], scale: u64, modulus: Modulus) -> List<u64> {
   negated = modular.negate(scale % modulus, modulus)
   subtract_multiple(edit multiple, a, negated, modulus)
   prove every k in 0..a.size { multiple[k] == residue(scale * a[k], modulus) } by {
-    congruence.add_congruences(0, 0, scale % modulus, scale, modulus)
     congruence.scale_congruence(-Int(a[k]), negated, -Int(scale), modulus)
   }
 
@@ -101,8 +100,6 @@ inline fn shoup_product(x: u64, scale: u64, ratio: u64, modulus: u64) -> u64 {
   quotient = (low_half(x) * ratio) >> 32
   proof shoup_estimate(x, scale, ratio, quotient, modulus, 1 << 32)
   product = low_half(x) * low_half(scale) -% quotient * low_half(modulus)
-  proof congruence.differ_by_multiple(scale * x, product, quotient, modulus)
-  proof congruence.differ_by_multiple(product, product - modulus, 1, modulus)
   if product < modulus { product } else { product - modulus }
 }
 
@@ -116,10 +113,8 @@ inline fn wide_shoup_product(x: u64, scale: u64, ratio: u64, modulus: u64) -> u6
   spec product = scale * x - quotient * modulus
   proof shoup_estimate(x, scale, ratio, quotient, modulus, 1 << 64)
   proof congruence.differ_by_multiple(scale * x, product, quotient, modulus)
-  proof congruence.differ_by_multiple(product, product - modulus, 1, modulus)
   excess = x *% scale -% quotient *% modulus -% modulus
   prove excess == product - modulus + if product < modulus { 1 << 64 } else { 0 }
-  prove (fraction < excess) == (product < modulus)
   excess +% if fraction < excess { modulus } else { 0 }
 }
 
@@ -142,7 +137,4 @@ proof fn shoup_estimate(x: Int, scale: Int, ratio: Int, quotient: Int, m: Int, u
 
   prove product * unit == x * (scale * unit % m) + fraction * m
   prove fraction * m <= product * unit < (fraction + unit) * m
-  prove (product - m) * unit < fraction * unit
-  prove (unit - fraction) * m < (unit - fraction) * unit
-  prove fraction * unit < (product - m + unit) * unit
 }

@@ -24,7 +24,6 @@ pub proof fn scaling_scales_discrepancy(
     m,
   )
 
-  prove is_combination(after, [], before, -scale, 0, m)
   prove every n in min(after.size - 1, at)..at + 1 {
     congruent(product_at(after, terms, n), scale * residue(product_at(before, terms, n), m), m)
   } by {
@@ -91,16 +90,11 @@ proof fn residues_combine(
 pub proof fn quotients_multiply(divisor: Int, d: Int, m: Int) {
   require divisor > 0, d > 0, m > 0, d % divisor == 0, m % d == 0
   claim m % divisor == 0 and m / divisor == d / divisor * (m / d)
-
-  division_is_unique(m, divisor, d / divisor * (m / d), 0)
 }
 
 pub proof fn remainder_is_divisor(x: Int, divisor: Int, d: Int, m: Int) {
   require divisor > 0, divisor != d, m > 0, congruent(x, divisor, d), d % divisor == 0, m % d == 0
   claim divisor < d, m % divisor == 0, residue(x, m) % d == divisor
-
-  quotients_multiply(divisor, d, m)
-  differ_by_multiple(x, residue(x, m), quotient(x, m) * (m / d), d)
 }
 
 // Two rules have the multipliers m / d and m / e, and the discrepancies x and y.
@@ -109,13 +103,12 @@ pub proof fn scaled_discrepancy_is_divisible(x: Int, y: Int, d: Int, e: Int, div
   require m % d == 0, m % e == 0, d % divisor == 0, y % divisor == 0
   claim residue(d / divisor * x, m) % e == 0
 
+  // Once scaled, the left side is a multiple of m. So the right one is too.
   scale = d / divisor
-  scale_congruence(scale, m / d * y, m / e * x, m)
-  prove scale * y == d * (y / divisor)
   differ_by_multiple(scale * (m / d * y), 0, y / divisor, m)
+  scale_congruence(scale, m / d * y, m / e * x, m)
 
   laps = quotient(scale * (m / e * x), m)
   prove m / e > 0 and m / e * (scale * x) == m / e * (laps * e)
   prove scale * x == laps * e
-  differ_by_multiple(residue(scale * x, m), 0, laps - quotient(scale * x, m) * (m / e), e)
 }

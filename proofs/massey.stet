@@ -44,5 +44,4 @@ proof fn only_constant_counts(a: [Int], b: [Int], terms: [Int], n: Int, m: Int) 
   }
 
   products.multiples_add_nothing(a, product(b, terms), n, 1, a.size, m)
-  products.coefficient_of_product(b, terms, n)
 }

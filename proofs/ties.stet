@@ -31,6 +31,7 @@ pub proof fn settled_rules_agree(series: Series, terms: [Int], count: Int) {
       same_prediction(other, terms, settling, n, m)
     }
 
+    // It fits the first 2L terms, so it fits the whole sequence, which is then what it steps to.
     prove reproduces(other, settling, m)
     stepping_is_unique(other, terms, sequence, count, m)
   }

@@ -55,6 +55,7 @@ pub fn shortest_series(terms: [u64], modulus: Modulus) -> Series {
   ]
 
   for at in 0..terms.size {
+    // Every order has its rule and its mistake, for the terms so far.
     invariant are_bands(bands, terms, at, modulus)
 
     bands = Step { terms, at, modulus }.next_bands(bands)
@@ -62,12 +63,10 @@ pub fn shortest_series(terms: [u64], modulus: Modulus) -> Series {
 
   denominator = bands[bands.size - 1].denominator
   prove bands[bands.size - 1].is_true_of(terms, terms.size, modulus)
-  prove fits(denominator, terms, terms.size, modulus)
   prove every other: List<u64> {
     if fits(other, terms, terms.size, modulus) { other.size >= denominator.size }
   } by {
     mistake = bands[bands.size - 2].mistake
-    prove bands[bands.size - 2].is_true_of(terms, terms.size, modulus)
     if other.size - 1 <= mistake.streak() {
       massey.discrepancies_are_in_proportion(
         other, mistake.denominator, terms, mistake.failed_at, modulus,
@@ -122,7 +121,6 @@ fn Step.next_bands(self, bands: [Band]) -> List<Band> {
         @at,
         @modulus,
       )
-      prove Band { denominator, mistake }.is_true_of(@terms, @at + 1, @modulus)
       next.push(Band { denominator, mistake })
     }
 
@@ -140,7 +138,6 @@ fn band_for(bands: [Band], order: Int) -> Size {
   var at = 0
   while bands[at].mistake.streak() < order {
     decreases bands.size - at
-    invariant 0 <= at < bands.size and (at == 0 or bands[at - 1].mistake.streak() < order)
 
     at += 1
   }
