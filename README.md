@@ -1,5 +1,5 @@
 # recurrence
-A Stet package that finds the shortest linear recurrence behind a sequence modulo a prime, and jumps to terms at indexes hundreds of digits long.
+A Stet package that finds the shortest linear recurrence behind a sequence, modulo a prime or any other number, and jumps to terms at indexes hundreds of digits long.
 
 Add it to your project with `stet add DIR olympiad/recurrence`, where DIR is this folder.
 
@@ -26,19 +26,37 @@ demo/main.stet solves a whole problem, the domino tilings of a board of 8 by 10^
 
     stet build demo/main.stet -o tmp/demo && tmp/demo
 
+## Last digits
+What are the last three digits of term 10^100 of 2, 4, 8, 16, 32, …, counting from 0? `find` refuses 1000, since a modulus that isn't prime is often a mistyped one. `find_modulo` takes any modulus, and needs none of its factors.
+
+```stet
+rule = recurrence.find_modulo([2, 4, 8, 16, 32], 1000)
+Console.print("{rule}")
+Console.print("{rule.term(Nat.from_u64(10).pow(100))}")
+```
+```text
+a(n) = 2 a(n-1) mod 1000 for n >= 1, confirmed by 3 spare terms
+752 (confirmed by 3 spare terms)
+```
+
+**Ties.** If the modulus isn't prime, several shortest rules may fit even when there are spare terms. These terms are all even, so a(n) = 502 a(n-1) fits them too. You get one of the rules, always the same one for the same residues and modulus, and it needn't be the one with the smallest coefficients. A confirmed term or sum is the same by all of them, but an unconfirmed one may not be.
+
 ## Calls
 | Call | What it gives |
 |-|-|
 | `find(terms, prime)` | The shortest rule for a list of Ints, which may be negative or unreduced. Any prime below 2^64 will do, and any other modulus fails with `NotPrime`. |
 | `find_unsigned`, `find_big` | The same, for u64s and for `big.Integer`s |
+| `find_modulo(terms, modulus)`, `find_modulo_unsigned`, `find_modulo_big` | The same three, for any modulus from 2 to 2^64 - 1. The moduli 0 and 1 fail with `ModulusTooSmall`. A prime gets the rule that `find` gives. |
 | `rule.term(index)` | a(index), where the first supplied term is a(0) |
 | `rule.sum_through(index)` | a(0) + a(1) + … + a(index) |
-| `rule.order()`, `rule.coefficients()`, `rule.prime()` | L, [c1, …, cL] and p, where a(n) = c1 a(n-1) + … + cL a(n-L) mod p for n ≥ L |
+| `rule.order()`, `rule.coefficients()`, `rule.modulus()` | L, [c1, …, cL] and m, where a(n) = c1 a(n-1) + … + cL a(n-L) mod m for n ≥ L. `rule.prime()` gives m too. |
 | `rule.spare_terms()`, `rule.is_confirmed()` | How many supplied terms confirmed the rule, and whether any did |
 
-An index is a `big.Nat` of any length. `Nat.parse_decimal(digits)` reads one of up to 5,000 digits, and gives none for a longer one unless you pass a larger `max_digits`. A term or a sum comes back as `:confirmed(value, spare_terms)` or `:unconfirmed(value)`, with a value from 0 to p - 1.
+An index is a `big.Nat` of any length. `Nat.parse_decimal(digits)` reads one of up to 5,000 digits, and gives none for a longer one unless you pass a larger `max_digits`. A term or a sum comes back as `:confirmed(value, spare_terms)` or `:unconfirmed(value)`, with a value from 0 to m - 1.
 
-It takes 2L terms to settle a rule of order L, and the spare terms are those after them. With none, the rule is a guess, and others as short may fit too. A spare term is evidence and not proof: a random one fits by chance one time in p, so a small prime needs many. Modulo 2, about a third of all lists of 101 random terms come back as confirmed.
+It takes 2L terms to settle a rule of order L, and the spare terms are those after them. With none, the rule is a guess, and others as short may fit too. Its order may even be the number of terms, as it is for 4, 2, 1 modulo 8.
+
+A spare term is evidence and not proof. One that could be any residue fits by chance one time in m, so a small modulus needs many. **A large one may too, if the terms share factors with it.** Multiples of 500 modulo 1000 are no better than terms modulo 2, and nor are terms that follow a true rule modulo 500 but none modulo 1000. So the chance can be as high as one time in p, where p is the modulus's smallest prime factor. Of all lists of 101 random terms, about a third come back as confirmed modulo 2, a sixth modulo 4 and one in 18 modulo 10. Modulo 1000 it's about one in 2,000, but a third again if they're multiples of 500.
 
 ## Speed
 These are for an index of 1,000 digits, on one core of a Xeon with AVX-512 (bench/main.stet). With only AVX2, a jump takes about twice as long.
@@ -52,42 +70,54 @@ These are for an index of 1,000 digits, on one core of a Xeon with AVX-512 (benc
 
 A contest's batch of 1,010 sequences and 4,040 jumps, with orders up to 1,990, takes about 0.9 s (bench/contest.stet). A jump of order 2,000 works in about 0.2 MB, or 0.4 MB for a 64-bit prime. The package starts no threads, so a caller can give each sequence to another core with `parallel.map`.
 
-Finding a rule (Berlekamp-Massey) takes time in proportion to the terms times the order. A jump (Bostan-Mori) halves the index once for each of its bits, and multiplies two pairs of polynomials each time. How it multiplies depends on the rule:
+For a modulus that isn't prime, a jump takes as long as for an odd prime of that size below order 80, and up to about 1.6 times as long from there. Finding a rule of order 2,000 from 4,100 terms usually takes 20 to 100 ms. The slowest terms that were tried, which lose one factor of 2^63 at a time, take about 0.8 s (bench/any_modulus.stet).
+
+Finding a rule (Berlekamp-Massey) takes time in proportion to the terms times the order. If the modulus isn't prime, it follows several rules at once, at most one for each prime factor, counting repeats (series/reeds_sloane.stet). A jump (Bostan-Mori) halves the index once for each of its bits, and multiplies two pairs of polynomials each time. How it multiplies depends on the rule:
 
 | Rule | Products | In series/ |
 |-|-|-|
 | Modulo 2 | Bits, from a table | binary_jump |
-| Order 1 to 4, and a prime above 2^32 | Double words of integers | tiny_jump |
+| Order 1 to 4, and a modulus above 2^32 | Double words of integers | tiny_jump |
 | Other orders below 80 | Exact sums in vectors of floats | narrow_jump, wide_jump |
 | Order 80 and up | A Fourier transform, in time of about L log L | long_jump |
 
-The unrolled vector code adds about 5 MB to a program's file on x86-64, of which a run loads a few hundred KB. Most of it is for processors without AVX2, on which a jump is far slower.
+The unrolled vector code adds about 6 MB to a program's file on x86-64, of which a run loads a few hundred KB. Most of it is for processors without AVX2, on which a jump is far slower.
 
 Wasm and JavaScript give the same answers, but have to emulate the fused multiply-add that the floats rely on. With `stet build` and node, the jumps in the first table take hundreds of times as long in Wasm, and thousands in JavaScript: about 3 s and 40 s at order 500 modulo 1,000,000,007.
 
 ## What's proved, and what's tested
 The claims are on the calls in recurrence.stet, and stepping.stet defines their words.
 
-Proved of `find`, `find_unsigned` and `find_big`, for any terms:
-- The rule reproduces every supplied term, and no shorter rule does. Its coefficients are below the prime.
+Proved of all six calls that find a rule, for any terms and any modulus that they accept:
+- The rule reproduces every supplied term, and no shorter rule does. Its coefficients are below the modulus.
 - A rule is unconfirmed exactly when the supplied terms number at most twice its order, and otherwise the rest are counted as its spare terms. Every rule as short that fits the terms before those predicts them.
+
+Proved of `find_modulo`, `find_modulo_unsigned` and `find_modulo_big`:
+- Only the moduli 0 and 1 are refused. With any other the call returns, unless memory runs out or a composite number passes the test for primes below.
+- For a prime, the coefficients are the ones that `find`, `find_unsigned` or `find_big` gives.
+
+That the same residues give the same one of several tied rules, however the terms are written, is only tested.
+
+Proved of `find`, `find_unsigned` and `find_big`:
 - No prime is refused, and with a prime the call returns, unless memory runs out.
 - Any modulus that's accepted is a prime up to 37, or has passed the Miller-Rabin test for the bases 2, 3, 5 and 7, and from 3,215,031,751 on, for every prime base up to 37. That no composite number below 2^64 gets through that is taken from the papers named in arithmetic/primes.stet.
 
-Proved of `term` and `sum_through`, for any index, if the call returns:
-- The value is below the prime, and carries its rule's mark and count.
-- It's exactly what stepping gives, or what adding up the stepped terms gives, **where the jump uses no floats**. That's every rule modulo 2, any term of a rule of order 0, and for a prime above 2^32, terms up to order 4 and sums up to order 3.
+Proved of `term` and `sum_through`, for any modulus and index, if the call returns:
+- The value is below the modulus, and carries its rule's mark and count.
+- If it's marked confirmed, every rule as short that fits the supplied terms steps to the same terms as this rule does, and so to the same sums.
+- It's exactly what stepping gives, or what adding up the stepped terms gives, **where the jump uses no floats**. That's every rule modulo 2, any term of a rule of order 0, and for a modulus above 2^32, terms up to order 4 and sums up to order 3.
 
-**Every other jump uses floats, and that its answer is right is only tested.** That includes every rule of order 1 or more modulo 1,000,000,007. The prover can't tell when a product of floats is exact, so these proofs stop short:
+**Every other jump uses floats, and that its answer is right is only tested.** That includes every rule of order 1 or more modulo 1,000,000,007, 1000, 10^9 or 2^32. The prover can't tell when a product of floats is exact, so these proofs stop short:
 
 | Jump | Proved | Only tested |
 |-|-|-|
 | All three below | If it gives what series/plain_jump.stet gives, then the term or the sum is what stepping gives. | That it does, and that it returns |
-| narrow_jump, wide_jump | The longest sum of the largest products is at most 2^53 units, for the limits that they state on a reduced residue. | That the sums are exact up to there, that a jump starts within those limits, and that reducing the largest sums is exact and keeps to them, for the smallest and largest prime of each width |
+| narrow_jump, wide_jump | The longest sum of the largest products is at most 2^53 units, for the limits that they state on a reduced residue. | That the sums are exact up to there, that a jump starts within those limits, and that reducing the largest sums is exact and keeps to them, for the smallest and largest prime of each width, and the smallest and largest number |
 | long_jump | The transform has room for the rule. Its digits meet the stated bounds on rounding errors and on carries, which are checked on every call, as they're chosen. | The bounds themselves, which were worked out by hand. Tests compare them with real digits, roots of unity and rounding errors, on large coefficients at orders up to 65,535. |
 
 The public calls are also tested against plain versions that use none of the package's code:
-- Rules are compared with Gaussian elimination, on every short sequence modulo 2, 3 and 5, and on random ones for primes up to 2^64.
+- Rules are compared with Gaussian elimination, on every short sequence modulo 2, 3 and 5, and on random ones for primes up to 2^64. So are those of every short sequence modulo 4, 6, 8, 9 and 12, and of random ones that share factors with moduli up to 2^64 - 1.
 - Terms and sums are compared with stepping, at every order up to 259 and at some up to 8,191. Indexes of up to 1,000 digits are compared with a second method or with closed forms, and each kind of jump is taken 30,000 digits along a sequence that repeats.
+- For moduli that aren't prime, the comparison with stepping is at every order up to 259 and at some up to 1,023. At order 2,000, a term at an index of 1,000 digits is only compared with the package's own answer modulo a factor.
 
 How a rule or an answer is printed is only tested.
