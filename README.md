@@ -70,7 +70,7 @@ These are for an index of 1,000 digits, on one core of a Xeon with AVX-512 (benc
 
 A contest's batch of 1,010 sequences and 4,040 jumps, with orders up to 1,990, takes about 0.9 s (bench/contest.stet). A jump of order 2,000 works in about 0.2 MB, or 0.4 MB for a 64-bit prime. The package starts no threads, so a caller can give each sequence to another core with `parallel.map`.
 
-For a modulus that isn't prime, a jump takes as long as for an odd prime of that size below order 80, and up to about 1.6 times as long from there. Finding a rule of order 2,000 from 4,100 terms usually takes 20 to 100 ms. The slowest terms that were tried, which lose one factor of 2^63 at a time, take about 0.8 s (bench/any_modulus.stet).
+For a modulus that isn't prime, a jump takes as long as for an odd prime of that size below order 80, and up to about twice as long from there. Finding a rule of order 2,000 from 4,100 terms usually takes 20 to 100 ms. The slowest terms that were tried, which lose one factor of 2^63 at a time, take about 0.8 s (bench/any_modulus.stet).
 
 Finding a rule (Berlekamp-Massey) takes time in proportion to the terms times the order. If the modulus isn't prime, it follows several rules at once, at most one for each prime factor, counting repeats (series/reeds_sloane.stet). A jump (Bostan-Mori) halves the index once for each of its bits, and multiplies two pairs of polynomials each time. How it multiplies depends on the rule:
 
