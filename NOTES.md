@@ -12,11 +12,14 @@ None.
 6. If an answer is marked confirmed, every rule as short that fits my terms gives that same answer.
 7. `find`, `find_unsigned` and `find_big` never give me a rule for a modulus that isn't prime, and refuse no prime.
 8. `find_modulo`, `find_modulo_unsigned` and `find_modulo_big` refuse only the moduli 0 and 1. For a prime, they give exactly the rule that the other three do.
-9. The same residues and modulus always give the same rule.
+9. The same residues and modulus always give the same rule, whether I find it from the terms or take another rule down to that modulus.
+10. If a confirmed rule is taken down to a divisor, each term and each running sum from the new one is the remainder of the first rule's, at any index.
+11. I get a rule for every divisor of a rule's modulus from 2 on, and never for any other number.
 
 ## Other rules
 - One spare term is enough to confirm a rule, for any modulus.
 - Terms whose residues are all 0 give the rule a(n) = 0, of order 0, and each of them confirms it. An empty list gives the same rule, unconfirmed.
 - First terms that don't follow the pattern count toward the order, as zeros at the end of the coefficients: 7, 1, 2, 4, 8 gives [2, 0] modulo 101.
+- A rule that's taken down to a divisor is the rule for the same supplied terms, so rules 1 to 6 hold of it too. Its spare terms are counted from its own order.
 - A printed rule leaves out zero coefficients, and shows one above half the modulus as negative. Exactly half is positive.
-- Finding a rule of order 2,000 from 4,100 terms takes under two seconds for any modulus. A jump takes at most about three times as long as one of the same order for an odd prime of about that size. Only native speed matters.
+- Finding a rule of order 2,000 from 4,100 terms takes under two seconds for any modulus, and so does taking it down to a divisor. A jump takes at most about three times as long as one of the same order for an odd prime of about that size. Only native speed matters.
