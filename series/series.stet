@@ -1,6 +1,7 @@
 // A sequence that follows a linear rule, held as a fraction of two polynomials.
 import ../arithmetic/congruence { congruent, residue }
 import ../arithmetic/modular { Modulus }
+import ../arithmetic/polynomials { product_coefficient }
 import ../arithmetic/products { coefficient, is_combination, is_reduced, product_at }
 
 // Term n is the coefficient of x^n in the power series of numerator / denominator. The rule
@@ -33,6 +34,21 @@ fn row_of(polynomial: [u64], number: Size) -> [u64; 8] {
   var row = [u64(0); 8]
   for at in 8 * number..min(8 * number + 8, polynomial.size) { row[at % 8] = polynomial[at] }
   row
+}
+
+// Returns terms 0 to count - 1, by long division.
+pub fn Series.first_terms(self, count: Size) -> List<u64> {
+  claim result == expansion(@numerator, @denominator, count, @modulus)
+
+  var terms = List<u64>()
+  for n in 0..count {
+    // Term n isn't in the list yet, so this is what the earlier ones account for.
+    earlier = product_coefficient(@denominator, terms, n, @modulus)
+    whole = if n < @order() { @numerator[n] } else { 0 }
+    terms.push(modular.subtract(whole, earlier, @modulus))
+  }
+
+  terms
 }
 
 // Returns the series whose term n is the sum of this one's terms 0 to n. That's this one divided by
