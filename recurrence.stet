@@ -53,6 +53,12 @@ ModulusTooSmall is Shown {
   fn text(self) -> Text { "the modulus {@modulus} is below 2" }
 }
 
+pub data NotADivisor { divisor: u64, modulus: u64 }
+
+NotADivisor is Shown {
+  fn text(self) -> Text { "the modulus {@divisor} doesn't divide {@modulus}" }
+}
+
 // Finds the shortest rule that gives all these terms modulo the prime. The first has index 0. They
 // may be negative, and needn't be reduced.
 pub fn find(terms: [Int], prime: u64) -> Rule fails NotPrime {
@@ -203,6 +209,19 @@ fn rule_for(
   proof rules.spare_terms_are_predicted(series, supplied.terms, residues)
   proof rules.starts_with_unreduced(series, supplied.terms, residues)
   Rule { series, supplied_terms: residues.size, supplied }
+}
+
+// Returns the rule for the same supplied terms, modulo a divisor of this rule's modulus. It may be
+// shorter than this one, and then has more spare terms. It takes about as long as finding a rule.
+pub fn Rule.modulo(self, divisor: u64) -> Rule fails ModulusTooSmall | NotADivisor {
+  checked = checked_modulus(divisor)
+  if @modulus() % checked != 0 { fail NotADivisor { divisor, modulus: @modulus() } }
+  if checked == @modulus() { return self }
+
+  // Reducing the coefficients would give a rule that fits, but not always the shortest. So this
+  // starts again from the supplied terms, which the series reproduces.
+  residues = @series.first_terms(@supplied_terms).map(term => term % checked)
+  rule_for(residues, checked, primes.is_prime(divisor), @supplied)
 }
 
 // Returns a(index). The time is in proportion to the index's digits. For a rule of order L, it also

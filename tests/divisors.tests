@@ -1,0 +1,84 @@
+import big { Nat }
+import recurrence { ModulusTooSmall, NotADivisor, Rule, find_modulo }
+
+const fibonacci: List<Int> = [0, 1, 1, 2, 3, 5, 8, 13]
+
+// Checks the answers at the index 10^zeros.
+fn expect_confirmed(rule: Rule, zeros: Size, term: u64, sum: u64, spare_terms: Size) {
+  index = Nat.from_u64(10).pow(zeros)
+  expect rule.term(index) == :confirmed(term, spare_terms)
+  expect rule.sum_through(index) == :confirmed(sum, spare_terms)
+}
+
+test "the last nine digits give the last three, and stay usable" {
+  nine = find_modulo(fibonacci, 1_000_000_000)
+  three = nine.modulo(1000)
+  expect "{three}" == "a(n) = a(n-1) + a(n-2) mod 1000 for n >= 2, confirmed by 4 spare terms"
+  expect_confirmed(three, 300, term: 875, sum: 375, spare_terms: 4)
+  expect_confirmed(nine, 300, term: 560_546_875, sum: 21_484_375, spare_terms: 4)
+}
+
+test "a rule can be taken down again" {
+  eight = find_modulo(fibonacci, 1_000_000_000).modulo(1000).modulo(8)
+  two = eight.modulo(2)
+  expect eight.coefficients() == [1, 1] and two.coefficients() == [1, 1]
+  expect_confirmed(eight, 300, term: 3, sum: 7, spare_terms: 4)
+  expect_confirmed(two, 300, term: 1, sum: 1, spare_terms: 4)
+}
+
+test "the largest moduli can be taken down" {
+  prime = find_modulo(fibonacci, u64.max_value()).modulo(6_700_417)
+  expect_confirmed(prime, 300, term: 2_541_099, sum: 2_590_873, spare_terms: 4)
+
+  power = find_modulo(fibonacci, 1 << 63).modulo(1 << 32)
+  expect_confirmed(power, 300, term: 2_154_426_939, sum: 1_084_156_759, spare_terms: 4)
+}
+
+test "the coefficients are reduced and printed for the divisor" {
+  rule = find_modulo([0, 1, 4, 15, 56, 209], 1_000_000_000)
+  expect rule.modulo(1000).coefficients() == [4, 999]
+  expect_confirmed(rule.modulo(1000), 100, term: 216, sum: 576, spare_terms: 2)
+  expect "{rule.modulo(5)}"
+    == "a(n) = -a(n-1) - a(n-2) mod 5 for n >= 2, confirmed by 2 spare terms"
+}
+
+test "an unconfirmed rule can be taken down" {
+  rule = find_modulo([0, 1, 1, 2], 1000).modulo(10)
+  expect "{rule}" == "a(n) = a(n-1) + a(n-2) mod 10 for n >= 2, unconfirmed"
+  expect rule.term(Nat.from_u64(10)) == :unconfirmed(5)
+  expect rule.sum_through(Nat.from_u64(10)) == :unconfirmed(3)
+}
+
+test "a prime's only divisor is itself" {
+  rule = recurrence.find(fibonacci, 1_000_000_007)
+  same = rule.modulo(1_000_000_007)
+  expect "{same}" == "{rule}"
+  expect same.term(Nat.from_u64(10).pow(300)) == :confirmed(156_017_169, 4)
+  expect rule.modulo(1000) fails NotADivisor { divisor: 1000, modulus: 1_000_000_007 }
+}
+
+fn shown_modulo(terms: [Int], modulus: u64, divisor: u64) -> Text {
+  rule = find_modulo(terms, modulus).modulo(divisor) catch e { return "{e}" }
+  "{rule}"
+}
+
+test shown_modulo {
+  fibonacci, 1000, 7             => "the modulus 7 doesn't divide 1000"
+  fibonacci, 1000, 2000          => "the modulus 2000 doesn't divide 1000"
+  fibonacci, 1_000_000_007, 1000 => "the modulus 1000 doesn't divide 1000000007"
+  fibonacci, 1000, 1             => "the modulus 1 is below 2"
+  fibonacci, 1000, 0             => "the modulus 0 is below 2"
+  [], 1000, 10                   => "a(n) = 0 mod 10 for n >= 0, unconfirmed"
+}
+
+expect find_modulo(fibonacci, 1000).modulo(0) fails ModulusTooSmall { modulus: 0 }
+expect find_modulo(fibonacci, 1000).modulo(1) fails ModulusTooSmall { modulus: 1 }
+
+test "a rule that gets shorter has more spare terms" {
+  odd = find_modulo([1, 3, 5, 7, 9, 11], 1000)
+  expect odd.order() == 2 and odd.spare_terms() == 2
+  expect "{odd.modulo(2)}" == "a(n) = a(n-1) mod 2 for n >= 1, confirmed by 4 spare terms"
+
+  tens = find_modulo([10, 20, 40], 1000)
+  expect "{tens.modulo(10)}" == "a(n) = 0 mod 10 for n >= 0, confirmed by 3 spare terms"
+}
