@@ -1,5 +1,7 @@
 import big { Nat }
-import recurrence { ModulusTooSmall, NotADivisor, Rule, find_modulo }
+import random
+import recurrence { Answer, ModulusTooSmall, NotADivisor, Rule, find_modulo, find_modulo_unsigned }
+import ./plain { Sequence }
 
 const fibonacci: List<Int> = [0, 1, 1, 2, 3, 5, 8, 13]
 
@@ -81,4 +83,100 @@ test "a rule that gets shorter has more spare terms" {
 
   tens = find_modulo([10, 20, 40], 1000)
   expect "{tens.modulo(10)}" == "a(n) = 0 mod 10 for n >= 0, confirmed by 3 spare terms"
+}
+
+test "a guess that's taken down is found afresh, and may be confirmed" {
+  guess = find_modulo([3, 9, 7], 1000)
+  last_digit = guess.modulo(10)
+  expect not guess.is_confirmed()
+  expect "{last_digit}" == "a(n) = 3 a(n-1) mod 10 for n >= 1, confirmed by 1 spare term"
+}
+
+test "every divisor from 2 on gives a rule, and no other number does" {
+  modulus = each(u64(2), 97, 360, 1024)
+  rule = find_modulo(fibonacci, modulus)
+  for number in 2..=2 * modulus {
+    if modulus % number == 0 {
+      expect rule.modulo(number).modulus() == number
+    } else {
+      expect rule.modulo(number) fails NotADivisor { .. }
+    }
+  }
+
+  expect rule.modulo(u64.max_value()) fails NotADivisor { .. }
+}
+
+// Returns one of the divisors from 2 on, of a number that's made of `plain.composites`' factors.
+fn random_divisor(edit rng: random.Rng, modulus: u64) -> u64 {
+  var divisor = modulus
+  for factor in [u64(2), 3, 5, 7, 11, 17, 641, 4_294_967_279, 4_294_967_291] {
+    for _ in 0..rng.below(1 << rng.below(7)) {
+      if divisor % factor == 0 and divisor > factor { divisor /= factor }
+    }
+  }
+
+  divisor
+}
+
+fn expect_rule_for(rule: Rule, terms: [u64], modulus: u64) {
+  expected = find_modulo_unsigned(terms, modulus)
+  expect "{rule}" == "{expected}"
+  for at, term in terms {
+    expect value_of(rule.term(Nat.from_u64(u64(at)))) == term % modulus
+  }
+}
+
+fn value_of(answer: Answer) -> u64 {
+  match answer {
+    :confirmed(value, _) | :unconfirmed(value) => value
+  }
+}
+
+test "it's the rule that the terms give, directly or by way of another divisor" (seed: u64) {
+  var rng = random.new(seed)
+  for modulus in plain.composites {
+    terms = plain.awkward_sequence(edit rng, rng.below(10), modulus).terms(rng.below(16))
+    rule = find_modulo_unsigned(terms, modulus)
+    middle = random_divisor(edit rng, modulus)
+    last = random_divisor(edit rng, middle)
+    expect_rule_for(rule.modulo(modulus), terms, modulus)
+    expect_rule_for(rule.modulo(middle), terms, middle)
+    expect_rule_for(rule.modulo(middle).modulo(last), terms, last)
+  }
+}
+
+test "every short sequence modulo 12 gets its shortest rule modulo each divisor" {
+  (divisor, size) = (each(u64(2), 3, 4, 6), each(0..=4))
+  for digits in 0..12.pow(size) {
+    terms = List.filled_by(size, place => u64(digits / 12.pow(place) % 12))
+    rule = find_modulo_unsigned(terms, 12).modulo(divisor)
+    (order, residues) = (rule.order(), terms.map(term => term % divisor))
+    found = Sequence {
+      first: residues[..order],
+      coefficients: rule.coefficients(),
+      modulus: divisor,
+    }
+
+    expect found.terms(size) == residues
+    expect order == 0 or not plain.has_rule_of_order(residues, order - 1, divisor)
+    expect rule.spare_terms() == max(size - 2 * order, 0)
+  }
+}
+
+test "a confirmed rule's distant terms and sums keep their remainders" (seed: u64) {
+  var rng = random.new(seed)
+  for modulus in plain.composites {
+    order = rng.below(10)
+    sequence = plain.awkward_sequence(edit rng, order, modulus)
+    rule = find_modulo_unsigned(sequence.terms(2 * order + 1 + rng.below(3)), modulus)
+    divisor = random_divisor(edit rng, modulus)
+    lower = rule.modulo(divisor)
+    expect lower.spare_terms() >= rule.spare_terms() > 0
+
+    index = Nat.from_bytes(rng.bytes(rng.below(12)))
+    (term, sum) = (sequence.distant_term(index), value_of(rule.sum_through(index)))
+    expect rule.term(index) == :confirmed(term, rule.spare_terms())
+    expect lower.term(index) == :confirmed(term % divisor, lower.spare_terms())
+    expect lower.sum_through(index) == :confirmed(sum % divisor, lower.spare_terms())
+  }
 }
