@@ -10,6 +10,7 @@ import big { Integer, Nat }
 import ./arithmetic/congruence
 import ./arithmetic/modular { Modulus }
 import ./arithmetic/primes
+import ./proofs/divisors
 import ./proofs/rules
 import ./proofs/running_sums
 import ./proofs/ties
@@ -23,6 +24,7 @@ import ./wording
 // A linear recurrence for some modulus, together with the terms that it starts from.
 pub type Rule { series: Series, supplied_terms: Size, supplied: ProofOnly<Supplied> }
   claim rules.starts_with(@series, @supplied.terms) and @supplied_terms == @supplied.terms.size
+  claim @is_shortest_for(@supplied.terms) and @counts_spare_terms_of(@supplied.terms)
 
 // The terms as the caller gave them, which only proofs read.
 spec data Supplied { terms: List<Int> }
@@ -214,6 +216,17 @@ fn rule_for(
 // Returns the rule for the same supplied terms, modulo a divisor of this rule's modulus. It may be
 // shorter than this one, and then has more spare terms. It takes about as long as finding a rule.
 pub fn Rule.modulo(self, divisor: u64) -> Rule fails ModulusTooSmall | NotADivisor {
+  claim succeeds == (divisor >= 2 and @modulus() % divisor == 0)
+  claim (fails ModulusTooSmall) == (divisor < 2)
+  claim never panics except [berlekamp_massey.composite_got_through]
+  claim terminates
+  claim if succeeds { result.is_shortest_for(@supplied.terms) }
+  claim if succeeds {
+    result.modulus() == divisor and result.counts_spare_terms_of(@supplied.terms)
+  }
+
+  claim if divisor == @modulus() { succeeds and identical(result, self) }
+
   checked = checked_modulus(divisor)
   if @modulus() % checked != 0 { fail NotADivisor { divisor, modulus: @modulus() } }
   if checked == @modulus() { return self }
@@ -221,6 +234,7 @@ pub fn Rule.modulo(self, divisor: u64) -> Rule fails ModulusTooSmall | NotADivis
   // Reducing the coefficients would give a rule that fits, but not always the shortest. So this
   // starts again from the supplied terms, which the series reproduces.
   residues = @series.first_terms(@supplied_terms).map(term => term % checked)
+  proof divisors.first_terms_give_residues(@series, @supplied.terms, divisor)
   rule_for(residues, checked, primes.is_prime(divisor), @supplied)
 }
 

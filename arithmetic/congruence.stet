@@ -66,6 +66,13 @@ pub proof fn multiply_congruences(x: Int, y: Int, u: Int, v: Int, m: Int) {
   scale_congruence(y, u, v, m)
 }
 
+pub proof fn congruent_modulo_divisor(x: Int, y: Int, m: Int, divisor: Int) {
+  require congruent(x, y, m), divisor > 0, m % divisor == 0
+  claim congruent(x, y, divisor)
+
+  differ_by_multiple(x, y, (quotient(x, m) - quotient(y, m)) * (m / divisor), divisor)
+}
+
 pub proof fn subtracting_residue(a: Int, b: Int, m: Int) {
   require 0 <= a < m
   claim (a + m - residue(b, m)) % m == residue(a - b, m)

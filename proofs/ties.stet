@@ -37,7 +37,7 @@ pub proof fn settled_rules_agree(series: Series, terms: [Int], count: Int) {
   }
 }
 
-proof fn expansions_agree(series: Series, terms: [Int], sequence: [Int]) {
+pub proof fn expansions_agree(series: Series, terms: [Int], sequence: [Int]) {
   spec (p, q, m) = (series.numerator, series.denominator, series.modulus)
 
   require expands(p, q, terms, m), expands(p, q, sequence, m), is_reduced(sequence, m)

@@ -42,9 +42,12 @@ pub fn Series.first_terms(self, count: Size) -> List<u64> {
 
   var terms = List<u64>()
   for n in 0..count {
+    invariant terms == expansion(@numerator, @denominator, n, @modulus)
+
     // Term n isn't in the list yet, so this is what the earlier ones account for.
     earlier = product_coefficient(@denominator, terms, n, @modulus)
     whole = if n < @order() { @numerator[n] } else { 0 }
+    proof congruence.subtracting_residue(whole, product_at(@denominator, terms, n), @modulus)
     terms.push(modular.subtract(whole, earlier, @modulus))
   }
 
