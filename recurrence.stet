@@ -226,6 +226,10 @@ pub fn Rule.modulo(self, divisor: u64) -> Rule fails ModulusTooSmall | NotADivis
   }
 
   claim if divisor == @modulus() { succeeds and identical(result, self) }
+  claim if succeeds { result.order() <= @order() }
+  claim if succeeds and @is_confirmed() {
+    result.is_confirmed() and every index: Nat { result.gives_remainders_of(self, index) }
+  }
 
   checked = checked_modulus(divisor)
   if @modulus() % checked != 0 { fail NotADivisor { divisor, modulus: @modulus() } }
@@ -235,7 +239,16 @@ pub fn Rule.modulo(self, divisor: u64) -> Rule fails ModulusTooSmall | NotADivis
   // starts again from the supplied terms, which the series reproduces.
   residues = @series.first_terms(@supplied_terms).map(term => term % checked)
   proof divisors.first_terms_give_residues(@series, @supplied.terms, divisor)
-  rule_for(residues, checked, primes.is_prime(divisor), @supplied)
+  lower = rule_for(residues, checked, primes.is_prime(divisor), @supplied)
+  proof divisors.rule_fits_modulo_divisor(@coefficients(), @supplied.terms, @modulus(), divisor)
+  prove lower.order() <= @order()
+  prove every index: Nat {
+    if @is_confirmed() { lower.gives_remainders_of(self, index) }
+  } by {
+    divisors.stepping_keeps_remainders(lower.series, @series, @supplied.terms, index.value())
+  }
+
+  lower
 }
 
 // Returns a(index). The time is in proportion to the index's digits. For a rule of order L, it also
@@ -334,6 +347,13 @@ pub spec fn Rule.stepped_through(self, index: Nat) -> [Int] {
 // Every rule as short that fits the supplied terms gives the same a(0) to a(index).
 pub spec fn Rule.ties_agree_through(self, index: Nat) -> Bool {
   stepping.ties_agree(@weights(), @supplied.terms, index.value() + 1, @modulus())
+}
+
+// By stepping, a(index) and the sum through it are the remainders of the other rule's.
+pub spec fn Rule.gives_remainders_of(self, other: Rule, index: Nat) -> Bool {
+  (terms, others, m) = (@stepped_through(index), other.stepped_through(index), @modulus())
+  terms[index.value()] == others[index.value()] % m
+    and congruence.residue(terms.sum(), m) == congruence.residue(others.sum(), other.modulus()) % m
 }
 
 pub spec fn Answer.value(self) -> Int {
