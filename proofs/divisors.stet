@@ -63,7 +63,6 @@ pub proof fn stepping_keeps_remainders(lower: Series, upper: Series, start: [Int
   stepping_gives_prefix(lower, start, reduced, last)
   stepping_gives_prefix(upper, start, sequence, last)
   sums_are_congruent(remainders, terms, divisor)
-  congruent_modulo_divisor(residue(terms.sum(), m), terms.sum(), m, divisor)
 }
 
 proof fn series_goes_on(series: Series, start: [Int], sequence: [Int], other: [Int]) {
@@ -84,8 +83,6 @@ proof fn series_goes_on(series: Series, start: [Int], sequence: [Int], other: [I
   prove every count in start.size..sequence.size + 1 { fits(q, sequence, count, m) } by {
     if count > start.size { massey.rules_keep_agreeing(other, q, sequence, count - 1, m) }
   }
-
-  prove fits(q, sequence, sequence.size, m)
 }
 
 proof fn stepping_gives_prefix(series: Series, start: [Int], sequence: [Int], last: Int) {

@@ -42,6 +42,7 @@ pub fn Series.first_terms(self, count: Size) -> List<u64> {
 
   var terms = List<u64>()
   for n in 0..count {
+    // Each pass is one step of `expansion`.
     invariant terms == expansion(@numerator, @denominator, n, @modulus)
 
     // Term n isn't in the list yet, so this is what the earlier ones account for.
