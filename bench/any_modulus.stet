@@ -1,5 +1,5 @@
-// Times finding a rule of order 2,000 for moduli that aren't prime, and jumps to an index of a
-// thousand digits beside those for primes of the same size.
+// Times finding a rule of order 2,000 for moduli that aren't prime, taking one down to a divisor,
+// and jumps to an index of a thousand digits beside those for primes of the same size.
 import big { Nat }
 import random
 import recurrence { find_modulo_unsigned }
@@ -24,10 +24,15 @@ fn main() {
   plain = timing.inputs([terms])
 
   // Terms that lose a factor of 2 at a time need the most rules to be followed at once.
-  awkward = timing.inputs([List.filled_by(terms.size, at => terms[at] <<% max(0, 62 - at / 31))])
+  awkward_terms = List.filled_by(terms.size, at => terms[at] <<% max(0, 62 - at / 31))
+  awkward = timing.inputs([awkward_terms])
+  awkward_rule = timing.inputs([find_modulo_unsigned(awkward_terms, 1 << 63)])
+  nine_digits = timing.inputs([find_modulo_unsigned(terms, 1_000_000_000)])
 
   report = timing.run(timing.Options { rounds: 5 }, (edit bench) => {
     bench.time("2^63: find, awkward", awkward, all => find_modulo_unsigned(all, 1 << 63).order())
+    bench.time("2^63: down to 2^62, awkward", awkward_rule, rule => rule.modulo(1 << 62).order())
+    bench.time("10^9: down to 1000", nine_digits, rule => rule.modulo(1000).order())
     for (name, modulus) in moduli {
       bench.time("{name}: find", plain, all => find_modulo_unsigned(all, modulus).order())
       for order in [50, 500, 2000] {
