@@ -39,6 +39,22 @@ a(n) = 2 a(n-1) mod 1000 for n >= 1, confirmed by 3 spare terms
 752 (confirmed by 3 spare terms)
 ```
 
+What's its last digit, and is it odd? `rule.modulo(divisor)` gives the rule for the same terms modulo any divisor of the modulus, so the later parts need only the rule.
+
+```stet
+last_digit = rule.modulo(10)
+Console.print("{last_digit}")
+Console.print("{last_digit.term(Nat.from_u64(10).pow(100))}")
+Console.print("{last_digit.modulo(2)}")
+```
+```text
+a(n) = 2 a(n-1) mod 10 for n >= 1, confirmed by 3 spare terms
+2 (confirmed by 3 spare terms)
+a(n) = 0 mod 2 for n >= 0, confirmed by 5 spare terms
+```
+
+The new rule is the shortest for its own modulus, so it may be shorter than the first and have more spare terms. If the first is confirmed, the new one's terms and sums are the remainders of the first's. If it isn't, they may differ beyond the supplied terms, and the new rule may even be confirmed.
+
 **Ties.** If the modulus isn't prime, several shortest rules may fit even when there are spare terms. These terms are all even, so a(n) = 502 a(n-1) fits them too. You get one of the rules, always the same one for the same residues and modulus, and it needn't be the one with the smallest coefficients. A confirmed term or sum is the same by all of them, but an unconfirmed one may not be.
 
 ## Calls
@@ -49,6 +65,7 @@ a(n) = 2 a(n-1) mod 1000 for n >= 1, confirmed by 3 spare terms
 | `find_modulo(terms, modulus)`, `find_modulo_unsigned`, `find_modulo_big` | The same three, for any modulus from 2 to 2^64 - 1. The moduli 0 and 1 fail with `ModulusTooSmall`. A prime gets the rule that `find` gives. |
 | `rule.term(index)` | a(index), where the first supplied term is a(0) |
 | `rule.sum_through(index)` | a(0) + a(1) + … + a(index) |
+| `rule.modulo(divisor)` | The rule that `find_modulo` gives for the same terms and this divisor of the rule's modulus. The divisors 0 and 1 fail with `ModulusTooSmall`, and any other number that doesn't divide it with `NotADivisor`. |
 | `rule.order()`, `rule.coefficients()`, `rule.modulus()` | L, [c1, …, cL] and m, where a(n) = c1 a(n-1) + … + cL a(n-L) mod m for n ≥ L. `rule.prime()` gives m too. |
 | `rule.spare_terms()`, `rule.is_confirmed()` | How many supplied terms confirmed the rule, and whether any did |
 
@@ -70,7 +87,7 @@ These are for an index of 1,000 digits, on one core of a Xeon with AVX-512 (benc
 
 A contest's batch of 1,010 sequences and 4,040 jumps, with orders up to 1,990, takes about 0.9 s (bench/contest.stet). A jump of order 2,000 works in about 0.2 MB, or 0.4 MB for a 64-bit prime. The package starts no threads, so a caller can give each sequence to another core with `parallel.map`.
 
-For a modulus that isn't prime, a jump takes as long as for an odd prime of that size below order 80, and up to about twice as long from there. Finding a rule of order 2,000 from 4,100 terms usually takes 20 to 100 ms. The slowest terms that were tried, which lose one factor of 2^63 at a time, take about 0.8 s (bench/any_modulus.stet).
+For a modulus that isn't prime, a jump takes as long as for an odd prime of that size below order 80, and up to about twice as long from there. Finding a rule of order 2,000 from 4,100 terms usually takes 20 to 100 ms. The slowest terms that were tried, which lose one factor of 2^63 at a time, take about 0.8 s (bench/any_modulus.stet). Taking a rule down to a divisor works the supplied terms out again, and then finds their rule, so it takes about as long as finding one.
 
 Finding a rule (Berlekamp-Massey) takes time in proportion to the terms times the order. If the modulus isn't prime, it follows several rules at once, at most one for each prime factor, counting repeats (series/reeds_sloane.stet). A jump (Bostan-Mori) halves the index once for each of its bits, and multiplies two pairs of polynomials each time. How it multiplies depends on the rule:
 
@@ -102,6 +119,13 @@ Proved of `find`, `find_unsigned` and `find_big`:
 - No prime is refused, and with a prime the call returns, unless memory runs out.
 - Any modulus that's accepted is a prime up to 37, or has passed the Miller-Rabin test for the bases 2, 3, 5 and 7, and from 3,215,031,751 on, for every prime base up to 37. That no composite number below 2^64 gets through that is taken from the papers named in arithmetic/primes.stet.
 
+Proved of `rule.modulo`, for any rule:
+- Every divisor from 2 on is accepted, and no other number is. Only 0 and 1 fail with `ModulusTooSmall`. The call returns, unless memory runs out or a composite number passes the test for primes.
+- The new rule's modulus is the divisor, and all that's proved of the six calls holds of it, for the terms that were first supplied. It's no longer than the first rule, and the modulus itself gives the same rule back.
+- If the first rule is confirmed, so is the new one. Stepping along it then gives the remainder of each of the first rule's terms and sums, at any index. So do `term` and `sum_through` where they give what stepping does, **which is only tested for jumps that use floats** (see below).
+
+That it picks the same one of several tied rules as `find_modulo` does is only tested, and so are the numbers and words in its errors.
+
 Proved of `term` and `sum_through`, for any modulus and index, if the call returns:
 - The value is below the modulus, and carries its rule's mark and count.
 - If it's marked confirmed, every rule as short that fits the supplied terms steps to the same terms as this rule does, and so to the same sums.
@@ -119,5 +143,6 @@ The public calls are also tested against plain versions that use none of the pac
 - Rules are compared with Gaussian elimination, on every short sequence modulo 2, 3 and 5, and on random ones for primes up to 2^64. So are those of every short sequence modulo 4, 6, 8, 9 and 12, and of random ones that share factors with moduli up to 2^64 - 1.
 - Terms and sums are compared with stepping, at every order up to 259 and at some up to 8,191. Indexes of up to 1,000 digits are compared with a second method or with closed forms, and each kind of jump is taken 30,000 digits along a sequence that repeats.
 - For moduli that aren't prime, the comparison with stepping is at every order up to 259 and at some up to 1,023. At order 2,000, a term at an index of 1,000 digits is only compared with the package's own answer modulo a factor.
+- Rules that are taken down to a divisor are compared with elimination, on every short sequence modulo 12. For moduli up to 2^64 - 1, their distant terms are compared with a second method. Their sums, and their terms at order 2,000, are only compared with the remainders of the first rule's.
 
 How a rule or an answer is printed is only tested.

@@ -85,6 +85,13 @@ test "a rule that gets shorter has more spare terms" {
   expect "{tens.modulo(10)}" == "a(n) = 0 mod 10 for n >= 0, confirmed by 3 spare terms"
 }
 
+test "a power of 2 has a last digit, and is even" {
+  last_digit = find_modulo([2, 4, 8, 16, 32], 1000).modulo(10)
+  expect "{last_digit}" == "a(n) = 2 a(n-1) mod 10 for n >= 1, confirmed by 3 spare terms"
+  expect last_digit.term(Nat.from_u64(10).pow(100)) == :confirmed(2, 3)
+  expect "{last_digit.modulo(2)}" == "a(n) = 0 mod 2 for n >= 0, confirmed by 5 spare terms"
+}
+
 test "a guess that's taken down is found afresh, and may be confirmed" {
   guess = find_modulo([3, 9, 7], 1000)
   last_digit = guess.modulo(10)
