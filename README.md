@@ -103,41 +103,37 @@ The unrolled vector code adds about 6 MB to a program's file on x86-64, of which
 Wasm and JavaScript give the same answers, but have to emulate the fused multiply-add that the floats rely on. With `stet build` and node, the jumps in the first table take hundreds of times as long in Wasm, and thousands in JavaScript: about 3 s and 40 s at order 500 modulo 1,000,000,007.
 
 ## What's proved, and what's tested
-The claims are on the calls in recurrence.stet, and stepping.stet defines their words.
+The claims are on the calls in recurrence.stet, and stepping.stet defines their words. To *step* is to work out each term in turn from the rule. The proofs are about the terms that you supply, and can't say that your sequence keeps to their rule afterwards.
+
+**Most jumps use floats, and that those give the right answer is only tested.** That includes `term` and `sum_through` for every rule of order 1 or more modulo 1,000,000,007, 1000, 10^9 or 2^32, whether it was found or taken down.
 
 Proved of all six calls that find a rule, for any terms and any modulus that they accept:
 - The rule reproduces every supplied term, and no shorter rule does. Its coefficients are below the modulus.
-- A rule is unconfirmed exactly when the supplied terms number at most twice its order, and otherwise the rest are counted as its spare terms. Every rule as short that fits the terms before those predicts them.
+- A rule of order L is confirmed exactly when more than 2L terms were supplied, and its spare terms are those after the first 2L. Any rule of order L or less that fits the first 2L terms predicts the spare ones.
 
-Proved of `find_modulo`, `find_modulo_unsigned` and `find_modulo_big`:
-- Only the moduli 0 and 1 are refused. With any other the call returns, unless memory runs out or a composite number passes the test for primes below.
-- For a prime, the coefficients are the ones that `find`, `find_unsigned` or `find_big` gives.
-
-That the same residues give the same one of several tied rules, however the terms are written, is only tested.
-
-Proved of `find`, `find_unsigned` and `find_big`:
-- No prime is refused, and with a prime the call returns, unless memory runs out.
-- Any modulus that's accepted is a prime up to 37, or has passed the Miller-Rabin test for the bases 2, 3, 5 and 7, and from 3,215,031,751 on, for every prime base up to 37. That no composite number below 2^64 gets through that is taken from the papers named in arithmetic/primes.stet.
+Proved of the moduli that they accept:
+- `find_modulo`, `find_modulo_unsigned` and `find_modulo_big` refuse only 0 and 1. For a prime, they give the same coefficients as `find`, `find_unsigned` and `find_big`.
+- `find`, `find_unsigned` and `find_big` refuse no prime. They accept only the primes up to 37, and numbers that pass the Miller-Rabin test for the bases 2, 3, 5 and 7 (from 3,215,031,751 on, for every prime base up to 37). That no composite number below 2^64 passes isn't proved here, but taken from the papers named in arithmetic/primes.stet.
 
 Proved of `rule.modulo`, for any rule:
-- Every divisor from 2 on is accepted, and no other number is. Only 0 and 1 fail with `ModulusTooSmall`. The call returns, unless memory runs out or a composite number passes the test for primes.
-- The new rule's modulus is the divisor, and all that's proved of the six calls holds of it, for the terms that were first supplied. It's no longer than the first rule, and the modulus itself gives the same rule back.
-- If the first rule is confirmed, so is the new one. Stepping along it then gives the remainder of each of the first rule's terms and sums, at any index. So do `term` and `sum_through` where they give what stepping does, **which is only tested for jumps that use floats** (see below).
+- Every divisor from 2 on is accepted, and no other number is. Only 0 and 1 fail with `ModulusTooSmall`.
+- The new rule is the shortest that reproduces the supplied terms modulo the divisor, and its spare terms are counted as above. It's no longer than the first rule, and the modulus itself gives the same rule back.
+- If the first rule is confirmed, so is the new one, and stepping along it gives the remainders of the first rule's terms and sums, at any index.
 
-That it picks the same one of several tied rules as `find_modulo` does is only tested, and so are the numbers and words in its errors.
+It's also proved that all seven of those calls finish without a panic, unless memory runs out or a composite number passes the test for primes.
 
 Proved of `term` and `sum_through`, for any modulus and index, if the call returns:
-- The value is below the modulus, and carries its rule's mark and count.
-- If it's marked confirmed, every rule as short that fits the supplied terms steps to the same terms as this rule does, and so to the same sums.
-- It's exactly what stepping gives, or what adding up the stepped terms gives, **where the jump uses no floats**. That's every rule modulo 2, any term of a rule of order 0, and for a modulus above 2^32, terms up to order 4 and sums up to order 3.
+- The value is below the modulus. It's marked confirmed exactly when its rule is, with the same count of spare terms.
+- If it's confirmed, ties don't matter: all the shortest rules for the supplied terms step to the same terms, and so to the same sums.
+- It's exactly the term or the sum that stepping gives, in the cases that use no floats. Those are every rule modulo 2, the terms of a rule of order 0, and, for a modulus above 2^32, terms up to order 4 and sums up to order 3.
 
-**Every other jump uses floats, and that its answer is right is only tested.** That includes every rule of order 1 or more modulo 1,000,000,007, 1000, 10^9 or 2^32. The prover can't tell when a product of floats is exact, so these proofs stop short:
+The prover can't tell when a product of floats is exact, so the proofs of the other jumps stop short:
 
 | Jump | Proved | Only tested |
 |-|-|-|
-| All three below | If it gives what series/plain_jump.stet gives, then the term or the sum is what stepping gives. | That it does, and that it returns |
-| narrow_jump, wide_jump | The longest sum of the largest products is at most 2^53 units, for the limits that they state on a reduced residue. | That the sums are exact up to there, that a jump starts within those limits, and that reducing the largest sums is exact and keeps to them, for the smallest and largest prime of each width, and the smallest and largest number |
-| long_jump | The transform has room for the rule. Its digits meet the stated bounds on rounding errors and on carries, which are checked on every call, as they're chosen. | The bounds themselves, which were worked out by hand. Tests compare them with real digits, roots of unity and rounding errors, on large coefficients at orders up to 65,535. |
+| All three below | The simple jump in series/plain_jump.stet gives what stepping gives. | That they give what it gives, and that they return |
+| narrow_jump, wide_jump | No sum of products needs more than a float's 53 bits, so long as the residues keep within the limits stated in the code. | That the sums are then exact, that the residues start within those limits, and that reducing a sum is exact and keeps to them. That's tried for the smallest and largest prime of each width, and the smallest and largest number. |
+| long_jump | The transform has room for the rule. The digits that it splits residues into meet the stated bounds on rounding errors and carries, which is checked on every call. | That those bounds are right, since they were worked out by hand. Tests compare them with real digits, roots of unity and rounding errors, on large coefficients at orders up to 65,535. |
 
 The public calls are also tested against plain versions that use none of the package's code:
 - Rules are compared with Gaussian elimination, on every short sequence modulo 2, 3 and 5, and on random ones for primes up to 2^64. So are those of every short sequence modulo 4, 6, 8, 9 and 12, and of random ones that share factors with moduli up to 2^64 - 1.
@@ -145,4 +141,6 @@ The public calls are also tested against plain versions that use none of the pac
 - For moduli that aren't prime, the comparison with stepping is at every order up to 259 and at some up to 1,023. At order 2,000, a term at an index of 1,000 digits is only compared with the package's own answer modulo a factor.
 - Rules that are taken down to a divisor are compared with elimination, on every short sequence modulo 12. For moduli up to 2^64 - 1, their distant terms are compared with a second method. Their sums, and their terms at order 2,000, are only compared with the remainders of the first rule's.
 
-How a rule or an answer is printed is only tested.
+These are only tested too:
+- Where several shortest rules tie, the same residues and modulus always give the same one, however the terms are written, and whether the rule is found or taken down.
+- How rules and answers are printed, and the numbers and words in errors.
