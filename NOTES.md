@@ -17,7 +17,7 @@ None.
 11. I get a rule for every divisor of a rule's modulus from 2 on, and never for any other number.
 
 ## Other rules
-- One spare term is enough to confirm a rule, for any modulus.
+- One spare term is enough to confirm a rule, for any modulus and any terms. So a confirmed answer can be wrong for my sequence, and README.md must say so beside its first example.
 - Terms whose residues are all 0 give the rule a(n) = 0, of order 0, and each of them confirms it. An empty list gives the same rule, unconfirmed.
 - First terms that don't follow the pattern count toward the order, as zeros at the end of the coefficients: 7, 1, 2, 4, 8 gives [2, 0] modulo 101.
 - A rule that's taken down to a divisor is the rule for the same supplied terms, so rules 1 to 6 hold of it too. Its spare terms are counted from its own order.

@@ -22,6 +22,10 @@ a(n) = a(n-1) + a(n-2) mod 1000000007 for n >= 2, confirmed by 4 spare terms
 156017169, and 4 terms agree
 ```
 
+**"Confirmed" isn't certain, even modulo a large prime.** It only says that your last few terms fit the rule that the earlier ones settle. Count the full binary trees with 0 to 100 nodes: 0, 1, 0, 1, 0, 2, 0, 5, …. They follow no linear rule, but modulo 1,000,000,007 they get one of order 50. Its term 101 is "265470433 (confirmed by 1 spare term)", and the true count leaves 265470434. That also happens with no zeros among the terms, as with the partition numbers p(0) to p(50), and with several spare terms: the trees of 0 to 90 nodes that each have ten children or none get seven.
+
+So before you trust an answer, compute more terms, find the rule again, and see whether its order stays the same. A true rule keeps its order however many you add. With one more count of binary trees, the order goes from 50 to 52.
+
 demo/main.stet solves a whole problem, the domino tilings of a board of 8 by 10^300 squares:
 
     stet build demo/main.stet -o tmp/demo && tmp/demo
@@ -73,7 +77,9 @@ An index is a `big.Nat` of any length. `Nat.parse_decimal(digits)` reads one of 
 
 It takes 2L terms to settle a rule of order L, and the spare terms are those after them. With none, the rule is a guess, and others as short may fit too. Its order may even be the number of terms, as it is for 4, 2, 1 modulo 8.
 
-A spare term is evidence and not proof. One that could be any residue fits by chance one time in m, so a small modulus needs many. **A large one may too, if the terms share factors with it.** Multiples of 500 modulo 1000 are no better than terms modulo 2, and nor are terms that follow a true rule modulo 500 but none modulo 1000. So the chance can be as high as one time in p, where p is the modulus's smallest prime factor. Of all lists of 101 random terms, about a third come back as confirmed modulo 2, a sixth modulo 4 and one in 18 modulo 10. Modulo 1000 it's about one in 2,000, but a third again if they're multiples of 500.
+A spare term is evidence and not proof. **The odds here are only for random terms.** Terms with a pattern of their own, such as the counts of trees above, can fit a wrong rule far more often, whatever the modulus.
+
+A random spare term fits by chance one time in m, so a small modulus needs many. A large one may too, if the terms share factors with it. Multiples of 500 modulo 1000 are no better than terms modulo 2, and nor are terms that follow a true rule modulo 500 but none modulo 1000. So the chance can be as high as one time in p, where p is the modulus's smallest prime factor. Of all lists of 101 random terms, about a third come back as confirmed modulo 2, a sixth modulo 4 and one in 18 modulo 10. Modulo 1000 it's about one in 2,000, but a third again if they're multiples of 500.
 
 ## Speed
 These are for an index of 1,000 digits, on one core of a Xeon with AVX-512 (bench/main.stet). With only AVX2, a jump takes about twice as long.

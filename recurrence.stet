@@ -30,7 +30,8 @@ pub type Rule { series: Series, supplied_terms: Size, supplied: ProofOnly<Suppli
 spec data Supplied { terms: List<Int> }
 
 // The residue of a term or a sum, with how many supplied terms confirmed the rule that gave it.
-// It's a variant, so that a caller can't take the value without seeing whether it's a guess.
+// It's a variant, so that a caller can't take the value without seeing whether it's a guess. Even a
+// confirmed one can be wrong, since the sequence may leave its rule after the supplied terms.
 pub type Answer = confirmed(value: u64, spare_terms: Size) | unconfirmed(value: u64)
 
 Answer is Shown {

@@ -12,7 +12,7 @@ test shown_rule {
   [0, 1, 1, 2, 3] => "a(n) = a(n-1) + a(n-2) mod 101 for n >= 2, confirmed by 1 spare term"
 }
 
-test "a sequence with no linear rule is never confirmed" {
+test "the factorials follow no linear rule, and aren't confirmed" {
   prime: u64 = 1_000_000_007
   var factorials: List<u64> = [1]
   for n in 1..=100 {
