@@ -57,7 +57,9 @@ a(n) = 2 a(n-1) mod 10 for n >= 1, confirmed by 3 spare terms
 a(n) = 0 mod 2 for n >= 0, confirmed by 5 spare terms
 ```
 
-The new rule is the shortest for its own modulus, so it may be shorter than the first and have more spare terms. If the first is confirmed, the new one's terms and sums are the remainders of the first's. If it isn't, they may differ beyond the supplied terms, and the new rule may even be confirmed.
+The new rule is the shortest for its own modulus, so it may be shorter than the first and have more spare terms. If the first is confirmed, the new one's terms and sums are the remainders of the first's.
+
+**Check `rule.is_confirmed()` before you take a rule down.** If it's only a guess, the new rule may be confirmed and still be wrong, and nothing in it shows that it came from a guess. The partition numbers p(0) to p(102) give an unconfirmed rule modulo 10^9. Taken down to 2, term 103 is "1 (confirmed by 3 spare terms)", but p(103) = 271,248,950 is even. So if the first rule is unconfirmed, compute more terms, until it's confirmed and its order stays the same.
 
 **Ties.** If the modulus isn't prime, several shortest rules may fit even when there are spare terms. These terms are all even, so a(n) = 502 a(n-1) fits them too. You get one of the rules, always the same one for the same residues and modulus, and it needn't be the one with the smallest coefficients. A confirmed term or sum is the same by all of them, but an unconfirmed one may not be.
 

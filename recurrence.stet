@@ -216,6 +216,7 @@ fn rule_for(
 
 // Returns the rule for the same supplied terms, modulo a divisor of this rule's modulus. It may be
 // shorter than this one, and so have more spare terms. It takes about as long as finding a rule.
+// Check `is_confirmed` first, since a guess can give a new rule that's confirmed and wrong.
 pub fn Rule.modulo(self, divisor: u64) -> Rule fails ModulusTooSmall | NotADivisor {
   claim succeeds == (divisor >= 2 and @modulus() % divisor == 0)
   claim (fails ModulusTooSmall) == (divisor < 2)

@@ -68,3 +68,13 @@ test "it also happens with no zeros among the terms, and with several spare term
   expect rule.order() == order and term(rule, last) == :confirmed(u64(predicted), spare_terms)
   expect terms[last] == actual
 }
+
+test "a guess that's taken down can be wrong and confirmed" {
+  counts = partitions(104)
+  guess = recurrence.find_modulo(counts[..103], 1_000_000_000)
+  expect guess.order() == 52 and not guess.is_confirmed()
+
+  parity = guess.modulo(2)
+  expect parity.order() == 50 and term(parity, 103) == :confirmed(1, 3)
+  expect counts[103] == 271_248_950
+}
