@@ -295,6 +295,12 @@ pub fn Rule.sum_through(self, index: Nat) -> Answer {
   @answer(jump.term(sums, index))
 }
 
+// Returns the same answer as `term`.
+pub fn Rule.term_without_floats(self, index: Nat) -> Answer { @term(index) }
+
+// Returns the same answer as `sum_through`.
+pub fn Rule.sum_through_without_floats(self, index: Nat) -> Answer { @sum_through(index) }
+
 fn Rule.answer(self, value: u64) -> Answer {
   if @is_confirmed() { :confirmed(value, @spare_terms()) } else { :unconfirmed(value) }
 }

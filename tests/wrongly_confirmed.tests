@@ -1,10 +1,16 @@
 // Sequences that follow no linear rule, and yet get a confirmed one. README.md warns of these.
 import big { Nat }
-import recurrence { Rule }
+import recurrence { Answer, Rule }
 
 const prime = 1_000_000_007
 
-fn term(rule: Rule, index: Size) -> recurrence.Answer { rule.term(Nat.from_u64(u64(index))) }
+// Returns the answer that both ways of jumping give.
+fn term(rule: Rule, at: Size) -> Answer {
+  index = Nat.from_u64(u64(at))
+  answer = rule.term(index)
+  expect rule.term_without_floats(index) == answer
+  answer
+}
 
 // Counts the full binary trees with 0 nodes, 1 node, and so on.
 fn binary_trees(count: Size) -> List<Int> {
