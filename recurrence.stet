@@ -296,10 +296,26 @@ pub fn Rule.sum_through(self, index: Nat) -> Answer {
 }
 
 // Returns the same answer as `term`.
-pub fn Rule.term_without_floats(self, index: Nat) -> Answer { @term(index) }
+pub fn Rule.term_without_floats(self, index: Nat) -> Answer {
+  claim result.value() == @stepped_through(index)[index.value()]
+  claim result.reports(@spare_terms())
+  claim if result is :confirmed(_, _) { @ties_agree_through(index) }
+  claim never panics
+  claim terminates
+
+  @term(index)
+}
 
 // Returns the same answer as `sum_through`.
-pub fn Rule.sum_through_without_floats(self, index: Nat) -> Answer { @sum_through(index) }
+pub fn Rule.sum_through_without_floats(self, index: Nat) -> Answer {
+  claim result.value() == congruence.residue(@stepped_through(index).sum(), @modulus())
+  claim result.reports(@spare_terms())
+  claim if result is :confirmed(_, _) { @ties_agree_through(index) }
+  claim never panics
+  claim terminates
+
+  @sum_through(index)
+}
 
 fn Rule.answer(self, value: u64) -> Answer {
   if @is_confirmed() { :confirmed(value, @spare_terms()) } else { :unconfirmed(value) }

@@ -5,9 +5,14 @@ import random
 import recurrence { Rule }
 import extra/timing
 
-const moduli: List<u64> = [1_000_000_007]
+// The floats are quickest for a small modulus that isn't prime, and the integers get slower at
+// 2^32. Modulo 2, neither way uses floats.
+const moduli: List<u64> = [
+  3, 10, 1000, 100_000, 998_244_353, 1_000_000_000, 1_000_000_007, 4_294_967_296, 4_294_967_311,
+  18_446_744_073_709_551_557,
+]
 
-const orders: List<Size> = [50, 2000]
+const orders: List<Size> = [50, 80, 500, 1000, 2000]
 
 // Returns the lesser speedup of a term's and a sum's. Each bit of an index costs the same, so a
 // short one will do.
