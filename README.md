@@ -139,7 +139,7 @@ The prover can't tell when a product of floats is exact, so the proofs of the ot
 
 | Jump | Proved | Only tested |
 |-|-|-|
-| All three below | The simple jump in series/plain_jump.stet gives what stepping gives. | That they give what it gives, and that they return |
+| All three below | The simple jump in series/integer_jump.stet gives what stepping gives. | That they give what it gives, and that they return |
 | narrow_jump, wide_jump | No sum of products needs more than a float's 53 bits, so long as the residues keep within the limits stated in the code. | That the sums are then exact, that the residues start within those limits, and that reducing a sum is exact and keeps to them. That's tried for the smallest and largest prime of each width, and the smallest and largest number. |
 | long_jump | The transform has room for the rule. The digits that it splits residues into meet the stated bounds on rounding errors and carries, which is checked on every call. | That those bounds are right, since they were worked out by hand. Tests compare them with real digits, roots of unity and rounding errors, on large coefficients at orders up to 65,535. |
 

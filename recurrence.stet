@@ -295,7 +295,8 @@ pub fn Rule.sum_through(self, index: Nat) -> Answer {
   @answer(jump.term(sums, index))
 }
 
-// Returns the same answer as `term`.
+// Returns the same answer as `term`, by a jump that's proved for every rule and index. It's slower
+// on a processor that has AVX2, and faster on one that doesn't.
 pub fn Rule.term_without_floats(self, index: Nat) -> Answer {
   claim result.value() == @stepped_through(index)[index.value()]
   claim result.reports(@spare_terms())
@@ -303,10 +304,15 @@ pub fn Rule.term_without_floats(self, index: Nat) -> Answer {
   claim never panics
   claim terminates
 
-  @term(index)
+  proof if @is_confirmed() {
+    ties.settled_rules_agree(@series, @supplied.terms, index.value() + 1)
+  }
+
+  proof rules.stepping_expands_series(@series, @supplied.terms, index.value())
+  @answer(jump.term_without_floats(@series, index))
 }
 
-// Returns the same answer as `sum_through`.
+// Returns the same answer as `sum_through`, by the jump that `term_without_floats` makes.
 pub fn Rule.sum_through_without_floats(self, index: Nat) -> Answer {
   claim result.value() == congruence.residue(@stepped_through(index).sum(), @modulus())
   claim result.reports(@spare_terms())
@@ -314,7 +320,14 @@ pub fn Rule.sum_through_without_floats(self, index: Nat) -> Answer {
   claim never panics
   claim terminates
 
-  @sum_through(index)
+  sums = @series.running_sums()
+  proof if @is_confirmed() {
+    ties.settled_rules_agree(@series, @supplied.terms, index.value() + 1)
+  }
+
+  proof rules.stepping_expands_series(@series, @supplied.terms, index.value())
+  proof running_sums.terms_are_sums(sums, @series, @stepped_through(index))
+  @answer(jump.term_without_floats(sums, index))
 }
 
 fn Rule.answer(self, value: u64) -> Answer {

@@ -6,6 +6,7 @@
 import big { Nat }
 import ../arithmetic/halving { most_pairs }
 import ./binary_jump
+import ./integer_jump
 import ./long_jump
 import ./narrow_jump
 import ./series { Series }
@@ -37,6 +38,16 @@ pub spec fn avoids_floats(order: Int, modulus: Int) -> Bool {
 // What's proved of a jump that avoids floats, and is taken as given of the others.
 pub spec fn is_exact(series: Series, index: Nat) -> Bool {
   term(series, index) == series.term(index.value())
+}
+
+pub fn term_without_floats(series: Series, index: Nat) -> u64 {
+  claim result == series.term(index.value())
+
+  match series.order() {
+    0 => 0
+    _ if series.modulus == 2 => binary_jump.term(series, index)
+    else => integer_jump.term(series, index)
+  }
 }
 
 // Picks the smallest of the unrolled jumps that has room for the rule. There's one for every second

@@ -1,5 +1,5 @@
-// The jump that jump.stet describes, a coefficient at a time. The package never calls it. It's
-// proved to be right, and the jumps that use floats are tested against it.
+// The jump that jump.stet describes, in integers, for any modulus and order. It's proved to be
+// right, and the jumps that use floats are tested against it.
 import big { Nat }
 import ../arithmetic/modular
 import ../arithmetic/polynomials { product_coefficient }
