@@ -121,7 +121,7 @@ inline fn wide_shoup_product(x: u64, scale: u64, ratio: u64, modulus: u64) -> u6
 inline fn low_half(word: u64) -> u64 { word & 0xffff_ffff }
 
 // This is `modular.subtract` without a branch, which would be mispredicted half of the time.
-inline fn difference(a: u64, b: u64, modulus: u64) -> u64 {
+pub inline fn difference(a: u64, b: u64, modulus: u64) -> u64 {
   claim if a < modulus and b < modulus { result == (a + modulus - b) % modulus }
 
   a -% b +% (modulus & (0 -% u64(a < b)))

@@ -1,8 +1,8 @@
 // The jump that jump.stet describes, in integers, for any modulus and order. It's proved to be
 // right, and the jumps that use floats are tested against it.
 import big { Nat }
+import ../arithmetic/karatsuba { half_product }
 import ../arithmetic/modular
-import ../arithmetic/polynomials { product_coefficient }
 import ../arithmetic/products { is_reduced }
 import ../proofs/bostan_mori { halved }
 import ./series { Series, term_of }
@@ -22,8 +22,8 @@ pub fn term(series: Series, index: Nat) -> u64 {
     parity = Int(index.has_bit(bit))
     mirrored =
       List.filled_by(q.size, k => if k % 2 == 0 { q[k] } else { modular.negate(q[k], modulus) })
-    p = List.filled_by(p.size, k => product_coefficient(p, mirrored, 2 * k + parity, modulus))
-    q = List.filled_by(q.size, k => product_coefficient(q, mirrored, 2 * k, modulus))
+    p = half_product(p, mirrored, parity, modulus)
+    q = half_product(q, mirrored, 0, modulus)
     proof products.zeros_add_nothing(last_q, mirrored, 0, 1, q.size)
     proof bostan_mori.halving_drops_bit(index, bit)
     proof bostan_mori.step_keeps_term(last_p, last_q, mirrored, p, q, halved(index, bit), modulus)
