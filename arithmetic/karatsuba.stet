@@ -7,8 +7,8 @@
 import ../proofs/splitting
 import ./congruence { residue }
 import ./modular { Modulus }
-import ./polynomials { difference, product_coefficient }
-import ./products { coefficient, is_reduced, product_at }
+import ./polynomials { difference, low_half, product_coefficient }
+import ./products { coefficient, is_reduced, partial_product, product_at }
 
 // Below this size, splitting costs more than it saves.
 const least_split_size = 64
@@ -86,8 +86,38 @@ fn unsplit_product(a: [u64], b: [u64], modulus: Modulus) -> List<u64> {
   proved require is_reduced(a, modulus), is_reduced(b, modulus)
   claim is_product(result, a, b, modulus)
 
+  if sums_fit_one_word(a.size, modulus) { return small_product(a, b, modulus) }
+
   var whole = List.filled(a.size + b.size, u64(0))
   for degree in 0..whole.size { whole[degree] = product_coefficient(a, b, degree, modulus) }
+  whole
+}
+
+fn sums_fit_one_word(count: Size, modulus: Modulus) -> Bool { count <= 64 and modulus <= 1 << 29 }
+
+simd fn small_product(a: [u64], b: [u64], modulus: Modulus) -> List<u64> {
+  proved require is_reduced(a, modulus), is_reduced(b, modulus), sums_fit_one_word(a.size, modulus)
+  claim is_product(result, a, b, modulus)
+
+  var whole = List.filled(a.size + b.size, u64(0))
+  for degree in 0..whole.size {
+    invariant every n in 0..degree { whole[n] == residue(product_at(a, b, n), modulus) }
+
+    (start, end) = (max(0, degree + 1 - b.size), min(a.size, degree + 1))
+    proof products.zeros_add_nothing(a, b, degree, 0, start)
+    proof products.zeros_add_nothing(a, b, degree, end, a.size)
+
+    var sum: u64 = 0
+    for i in start..end {
+      invariant sum <= (i - start) * ((1 << 58) - 1)
+      invariant sum == partial_product(a, b, degree, i)
+
+      sum = sum +% low_half(a[i]) * low_half(b[degree - i])
+    }
+
+    whole[degree] = sum % modulus
+  }
+
   whole
 }
 

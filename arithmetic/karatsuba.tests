@@ -1,6 +1,16 @@
 import random
 
-const moduli: List<u64> = [2, 1000, 1_000_000_007, (1 << 32) - 1, 1 << 32, 1 << 63, u64.max_value()]
+const moduli: List<u64> = [
+  2,
+  1000,
+  1 << 29,
+  (1 << 29) + 1,
+  1_000_000_007,
+  (1 << 32) - 1,
+  1 << 32,
+  1 << 63,
+  u64.max_value(),
+]
 
 fn expect_same_as_unsplit(a: [u64], b: [u64], modulus: u64) {
   for parity in 0..2 {

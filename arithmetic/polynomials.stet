@@ -118,7 +118,7 @@ inline fn wide_shoup_product(x: u64, scale: u64, ratio: u64, modulus: u64) -> u6
   excess +% if fraction < excess { modulus } else { 0 }
 }
 
-inline fn low_half(word: u64) -> u64 { word & 0xffff_ffff }
+pub inline fn low_half(word: u64) -> u64 { word & 0xffff_ffff }
 
 // This is `modular.subtract` without a branch, which would be mispredicted half of the time.
 pub inline fn difference(a: u64, b: u64, modulus: u64) -> u64 {
