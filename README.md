@@ -71,6 +71,7 @@ The new rule is the shortest for its own modulus, so it may be shorter than the 
 | `find_modulo(terms, modulus)`, `find_modulo_unsigned`, `find_modulo_big` | The same three, for any modulus from 2 to 2^64 - 1. The moduli 0 and 1 fail with `ModulusTooSmall`. A prime gets the rule that `find` gives. |
 | `rule.term(index)` | a(index), where the first supplied term is a(0) |
 | `rule.sum_through(index)` | a(0) + a(1) + … + a(index) |
+| `rule.term_without_floats(index)`, `rule.sum_through_without_floats(index)` | The same two answers, by a jump that's proved for every rule, and is faster without AVX2. See "Two ways to jump". |
 | `rule.modulo(divisor)` | The rule that `find_modulo` gives for the same terms and this divisor of the rule's modulus. The divisors 0 and 1 fail with `ModulusTooSmall`, and any other number that doesn't divide it with `NotADivisor`. |
 | `rule.order()`, `rule.coefficients()`, `rule.modulus()` | L, [c1, …, cL] and m, where a(n) = c1 a(n-1) + … + cL a(n-L) mod m for n ≥ L. `rule.prime()` gives m too. |
 | `rule.spare_terms()`, `rule.is_confirmed()` | How many supplied terms confirmed the rule, and whether any did |
@@ -83,8 +84,29 @@ A spare term is evidence and not proof. **The odds here are only for random term
 
 A random spare term fits by chance one time in m, so a small modulus needs many. A large one may too, if the terms share factors with it. Multiples of 500 modulo 1000 are no better than terms modulo 2, and nor are terms that follow a true rule modulo 500 but none modulo 1000. So the chance can be as high as one time in p, where p is the modulus's smallest prime factor. Of all lists of 101 random terms, about a third come back as confirmed modulo 2, a sixth modulo 4 and one in 18 modulo 10. Modulo 1000 it's about one in 2,000, but a third again if they're multiples of 500.
 
+## Two ways to jump
+The usual way is `term` and `sum_through`, which hold whole numbers in floats. The second way is `term_without_floats` and `sum_through_without_floats`. Both take the same indexes, and give the same value, mark and count of spare terms. Choose the second way:
+- **For an answer that you'll hand in.** It's proved to give what stepping along the rule gives, at every modulus, order and index, where the usual way is mostly only tested. That can't show that the rule is right for your sequence.
+- **On an x86 machine without AVX2,** such as an older one, or a virtual one that hides it. There the floats' fused multiply-add is emulated, and from order 50 to 2,000 the second way is at least about five times as fast. The package doesn't choose for you. On Linux, `grep -c avx2 /proc/cpuinfo` prints 0 on such a machine.
+
+These are for one term at an index of 1,000 digits, on one core of a busy Xeon whose times vary by up to a factor of two (bench/both_ways.stet). A sum takes about as long. The last two columns are from the same machine, with AVX2 hidden from the program.
+
+| Modulus | Order | AVX-512, usual | AVX-512, without floats | No AVX2, usual | No AVX2, without floats |
+|-|-:|-:|-:|-:|-:|
+| 1000 | 50 | 0.7 ms | 10 ms | 440 ms | 7 ms |
+| | 500 | 11 ms | 0.3 s | 5.7 s | 0.5 s |
+| | 2,000 | 36 ms | 2.3 s | 31 s | 4.9 s |
+| 1,000,000,007 | 50 | 0.6 ms | 9 ms | 780 ms | 18 ms |
+| | 500 | 15 ms | 0.4 s | 13 s | 0.5 s |
+| | 2,000 | 105 ms | 3.8 s | 64 s | 8.1 s |
+| 2^64 - 59 | 50 | 1.8 ms | 23 ms | 2.7 s | 31 ms |
+| | 500 | 61 ms | 0.9 s | 40 s | 1.4 s |
+| | 2,000 | 210 ms | 7.7 s | 185 s | 10 s |
+
+Modulo 2, the two ways are the same jump, which has no floats.
+
 ## Speed
-These are for an index of 1,000 digits, on one core of a Xeon with AVX-512 (bench/main.stet). With only AVX2, a jump takes about twice as long.
+These are for the usual way and an index of 1,000 digits, on one core of a Xeon with AVX-512 (bench/main.stet). With only AVX2, a jump takes about twice as long.
 
 | Terms and order | Prime | Finding the rule | A term or a sum |
 |-|-|-:|-:|
@@ -97,7 +119,7 @@ A contest's batch of 1,010 sequences and 4,040 jumps, with orders up to 1,990, t
 
 For a modulus that isn't prime, a jump takes as long as for an odd prime of that size below order 80, and up to about twice as long from there. Finding a rule of order 2,000 from 4,100 terms usually takes 20 to 100 ms. The slowest terms that were tried, which lose one factor of 2^63 at a time, take about 0.8 s (bench/any_modulus.stet). Taking a rule down to a divisor works the supplied terms out again, and then finds their rule, so it takes about as long as finding one.
 
-Finding a rule (Berlekamp-Massey) takes time in proportion to the terms times the order. If the modulus isn't prime, it follows several rules at once, at most one for each prime factor, counting repeats (series/reeds_sloane.stet). A jump (Bostan-Mori) halves the index once for each of its bits, and multiplies two pairs of polynomials each time. How it multiplies depends on the rule:
+Finding a rule (Berlekamp-Massey) takes time in proportion to the terms times the order. If the modulus isn't prime, it follows several rules at once, at most one for each prime factor, counting repeats (series/reeds_sloane.stet). A jump (Bostan-Mori) halves the index once for each of its bits, and multiplies two pairs of polynomials each time. The second way multiplies integers by Karatsuba's method, in time of about L^1.6 (series/integer_jump.stet). How the usual way multiplies depends on the rule:
 
 | Rule | Products | In series/ |
 |-|-|-|
@@ -106,14 +128,14 @@ Finding a rule (Berlekamp-Massey) takes time in proportion to the terms times th
 | Other orders below 80 | Exact sums in vectors of floats | narrow_jump, wide_jump |
 | Order 80 and up | A Fourier transform, in time of about L log L | long_jump |
 
-The unrolled vector code adds about 6 MB to a program's file on x86-64, of which a run loads a few hundred KB. Most of it is for processors without AVX2, on which a jump is far slower.
+The unrolled vector code adds about 6 MB to a program's file on x86-64, of which a run loads a few hundred KB. Most of it is for processors without AVX2, on which a usual jump modulo 1,000,000,007 takes about 0.8 s at order 50 and a minute at order 2,000, as "Two ways to jump" shows.
 
-Wasm and JavaScript give the same answers, but have to emulate the fused multiply-add that the floats rely on. With `stet build` and node, the jumps in the first table take hundreds of times as long in Wasm, and thousands in JavaScript: about 3 s and 40 s at order 500 modulo 1,000,000,007.
+Wasm and JavaScript give the same answers, but have to emulate the fused multiply-add that the floats rely on. With `stet build` and node, the jumps in this section's first table take hundreds of times as long in Wasm, and thousands in JavaScript: about 3 s and 40 s at order 500 modulo 1,000,000,007.
 
 ## What's proved, and what's tested
 The claims are on the calls in recurrence.stet, and stepping.stet defines their words. To *step* is to work out each term in turn from the rule. The proofs are about the terms that you supply, and can't say that your sequence keeps to their rule afterwards.
 
-**Most jumps use floats, and that those give the right answer is only tested.** That includes `term` and `sum_through` for every rule of order 1 or more modulo 1,000,000,007, 1000, 10^9 or 2^32, whether it was found or taken down.
+**Most of the usual jumps use floats, and that those give the right answer is only tested.** That includes `term` and `sum_through` for every rule of order 1 or more modulo 1,000,000,007, 1000, 10^9 or 2^32, whether it was found or taken down. For a proved answer, use the second way.
 
 Proved of all six calls that find a rule, for any terms and any modulus that they accept:
 - The rule reproduces every supplied term, and no shorter rule does. Its coefficients are below the modulus.
@@ -130,6 +152,11 @@ Proved of `rule.modulo`, for any rule:
 
 It's also proved that all seven of those calls finish without a panic, unless memory runs out or a composite number passes the test for primes.
 
+Proved of `term_without_floats` and `sum_through_without_floats`, at every modulus, order and index:
+- The value is exactly the term that stepping gives, or the residue of the stepped terms' sum.
+- It's marked confirmed exactly when its rule is, with the same count of spare terms. So both ways mark an answer alike.
+- The call finishes without a panic, unless memory runs out.
+
 Proved of `term` and `sum_through`, for any modulus and index, if the call returns:
 - The value is below the modulus. It's marked confirmed exactly when its rule is, with the same count of spare terms.
 - If it's confirmed, ties don't matter: all the shortest rules for the supplied terms step to the same terms, and so to the same sums.
@@ -139,16 +166,18 @@ The prover can't tell when a product of floats is exact, so the proofs of the ot
 
 | Jump | Proved | Only tested |
 |-|-|-|
-| All three below | The simple jump in series/integer_jump.stet gives what stepping gives. | That they give what it gives, and that they return |
+| All three below | The jump in series/integer_jump.stet gives what stepping gives. | That they give what it gives, and that they return |
 | narrow_jump, wide_jump | No sum of products needs more than a float's 53 bits, so long as the residues keep within the limits stated in the code. | That the sums are then exact, that the residues start within those limits, and that reducing a sum is exact and keeps to them. That's tried for the smallest and largest prime of each width, and the smallest and largest number. |
 | long_jump | The transform has room for the rule. The digits that it splits residues into meet the stated bounds on rounding errors and carries, which is checked on every call. | That those bounds are right, since they were worked out by hand. Tests compare them with real digits, roots of unity and rounding errors, on large coefficients at orders up to 65,535. |
 
 The public calls are also tested against plain versions that use none of the package's code:
 - Rules are compared with Gaussian elimination, on every short sequence modulo 2, 3 and 5, and on random ones for primes up to 2^64. So are those of every short sequence modulo 4, 6, 8, 9 and 12, and of random ones that share factors with moduli up to 2^64 - 1.
-- Terms and sums are compared with stepping, at every order up to 259 and at some up to 8,191. Indexes of up to 1,000 digits are compared with a second method or with closed forms, and each kind of jump is taken 30,000 digits along a sequence that repeats.
+- The usual terms and sums are compared with stepping, at every order up to 259 and at some up to 8,191. Indexes of up to 1,000 digits are compared with a second method or with closed forms, and each kind of jump is taken 30,000 digits along a sequence that repeats.
 - For moduli that aren't prime, the comparison with stepping is at every order up to 259 and at some up to 1,023. At order 2,000, a term at an index of 1,000 digits is only compared with the package's own answer modulo a factor.
 - Rules that are taken down to a divisor are compared with elimination, on every short sequence modulo 12. For moduli up to 2^64 - 1, their distant terms are compared with a second method. Their sums, and their terms at order 2,000, are only compared with the remainders of the first rule's.
 
 These are only tested too:
+- Where the usual way uses floats, both ways give the same value. They're compared at every order up to 259 and at some up to 8,191, and at indexes of up to 30,000 digits.
+- The second way's speed without AVX2. slow/without_avx2.py checks it, and has to be run by hand.
 - Where several shortest rules tie, the same residues and modulus always give the same one, however the terms are written, and whether the rule is found or taken down.
 - How rules and answers are printed, and the numbers and words in errors.
