@@ -24,5 +24,5 @@ None.
 - First terms that don't follow the pattern count toward the order, as zeros at the end of the coefficients: 7, 1, 2, 4, 8 gives [2, 0] modulo 101.
 - A rule that's taken down to a divisor is the rule for the same supplied terms, so rules 1 to 6 hold of it too. Its spare terms are counted from its own order, so it may be confirmed even if the first rule isn't.
 - A printed rule leaves out zero coefficients, and shows one above half the modulus as negative. Exactly half is positive.
-- Finding a rule of order 2,000 from 4,100 terms takes under two seconds for any modulus, and so does taking it down to a divisor. A jump takes at most about three times as long as one of the same order for an odd prime of about that size. Only native speed matters.
+- Finding a rule of order 2,000 from 4,100 terms takes under two seconds for any modulus, and so does taking it down to a divisor. Up to order 30,000, a usual jump takes at most about three times as long as one of the same order for an odd prime of about that size. Only native speed matters.
 - Without AVX2, from order 50 to 2,000, a jump without floats is at least about five times as fast as a usual one that has floats. Modulo 2 neither has any, and they take the same time.

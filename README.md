@@ -128,6 +128,15 @@ Finding a rule (Berlekamp-Massey) takes time in proportion to the terms times th
 | Other orders below 80 | Exact sums in vectors of floats | narrow_jump, wide_jump |
 | Order 80 and up | A Fourier transform, in time of about L log L | long_jump |
 
+Modulo 2, a jump's time grows as L^2, so twice the order takes about four times as long. That's the price of its proof. It's quicker than modulo 3 until about order 30,000, and falls behind from there. These are at index 10^100, on the busy Xeon (bench/modulo_2.stet):
+
+| Order | Modulo 2 | Modulo 3 |
+|-:|-:|-:|
+| 2,000 | 2 ms | 10 ms |
+| 30,000 | 0.2 s | 0.2 s |
+| 130,000 | 5.3 s | 1.0 s |
+| 260,000 | 22 s | 2.9 s |
+
 The unrolled vector code adds about 6 MB to a program's file on x86-64, of which a run loads a few hundred KB. Most of it is for processors without AVX2, on which a usual jump modulo 1,000,000,007 takes about 0.8 s at order 50 and a minute at order 2,000, as "Two ways to jump" shows.
 
 Wasm and JavaScript give the same answers, but have to emulate the fused multiply-add that the floats rely on. With `stet build` and node, the jumps in this section's first table take hundreds of times as long in Wasm, and thousands in JavaScript: about 3 s and 40 s at order 500 modulo 1,000,000,007.

@@ -1,4 +1,5 @@
 # Reviews
+The owner has settled all the questions in the two reviews of 2027-01-08. NOTES.md and README.md say what holds now.
 
 ## 2027-01-08, at d2b5a1e
 No bug found.
