@@ -44,6 +44,8 @@ pub fn half_product(a: [u64], b: [u64], parity: Size, modulus: Modulus) -> List<
     (x, y) = (at(from_even, k), at(from_odd, k + parity - 1))
     proof {
       splitting.halves_add_up(a, a_even, a_odd, b, b_same, b_other, parity, k)
+
+      // Either degree may be outside its list.
       splitting.holds_at_any_degree(from_even, a_even, b_same, k, modulus)
       splitting.holds_at_any_degree(from_odd, a_odd, b_other, k + parity - 1, modulus)
       congruence.add_congruences(
@@ -101,8 +103,6 @@ simd fn small_product(a: [u64], b: [u64], modulus: Modulus) -> List<u64> {
 
   var whole = List.filled(a.size + b.size, u64(0))
   for degree in 0..whole.size {
-    invariant every n in 0..degree { whole[n] == residue(product_at(a, b, n), modulus) }
-
     (start, end) = (max(0, degree + 1 - b.size), min(a.size, degree + 1))
     proof products.zeros_add_nothing(a, b, degree, 0, start)
     proof products.zeros_add_nothing(a, b, degree, end, a.size)
@@ -137,8 +137,6 @@ fn Parts.join(self, size: Size, modulus: Modulus) -> List<u64> {
 
   var whole = List.filled(size, u64(0))
   for degree in 0..size {
-    invariant every n in 0..degree { whole[n] == @joined_at(n, modulus) }
-
     k = degree / 2
     whole[degree] = if degree % 2 == 0 {
       add(at(@even, k), at(@odd, k - 1), modulus)
@@ -177,7 +175,6 @@ inline fn subtract(a: u64, b: u64, modulus: Modulus) -> u64 {
   proved require a < modulus, b < modulus
   claim result == residue(a - b, modulus)
 
-  proof congruence.subtracting_residue(a, b, modulus)
   difference(a, b, modulus)
 }
 

@@ -22,17 +22,19 @@ pub proof fn three_products_are_enough(
   } by {
     (k, j) = (n / 2, n / 2 + n % 2 - 1)
     (even, odd) = (product_at(left.even, right.even, k), product_at(left.odd, right.odd, j))
+
+    // Each of these degrees may be outside its list.
     holds_at_any_degree(parts.even, left.even, right.even, k, m)
     holds_at_any_degree(parts.odd, left.odd, right.odd, j, m)
+    holds_at_any_degree(parts.gap, left.gap, right.gap, k, m)
+
     add_congruences(residue(even, m), even, residue(odd, m), odd, m)
     if n % 2 == 0 {
       halves_add_up(a, left.even, left.odd, b, right.even, right.odd, 0, k)
     } else {
       gap = product_at(left.gap, right.gap, k)
       halves_add_up(a, left.even, left.odd, b, right.odd, right.even, 1, k)
-      holds_at_any_degree(parts.gap, left.gap, right.gap, k, m)
       gaps_multiply_out(a, left, b, right, k, left.gap.size, m)
-      zeros_add_nothing(left.odd, right.odd, k, left.odd.size, left.gap.size)
       zeros_add_nothing(left.odd, right.even, k, left.odd.size, left.gap.size)
       add_congruences(
         residue(even + odd, m),
@@ -66,27 +68,12 @@ pub proof fn halves_add_up(
   prove every count in 0..even.size + 1 {
     partial_product(a, b, n, 2 * count)
       == partial_product(even, same, k, count) + partial_product(odd, other, j, count)
-  } by {
-    if count > 0 {
-      i = count - 1
-      prove coefficient(even, i) == coefficient(a, 2 * i)
-      prove coefficient(odd, i) == coefficient(a, 2 * i + 1)
-      prove coefficient(same, k - i) == coefficient(b, n - 2 * i)
-      prove coefficient(other, j - i) == coefficient(b, n - 2 * i - 1)
-      prove partial_product(a, b, n, 2 * i + 1)
-        == partial_product(a, b, n, 2 * i) + coefficient(even, i) * coefficient(same, k - i)
-    }
   }
-
-  zeros_add_nothing(a, b, n, a.size, 2 * even.size)
-  zeros_add_nothing(odd, other, j, odd.size, even.size)
 }
 
 pub proof fn holds_at_any_degree(c: [Int], a: [Int], b: [Int], n: Int, m: Int) {
   require is_product(c, a, b, m)
   claim coefficient(c, n) == residue(product_at(a, b, n), m)
-
-  if n < 0 or n >= c.size { zeros_add_nothing(a, b, n, 0, a.size) }
 }
 
 // (e - o)(e' - o') is e e' + o o' - e o' - o e'.
@@ -113,7 +100,6 @@ proof fn gaps_multiply_out(
   exact_x = coefficient(left.even, i) - coefficient(left.odd, i)
   exact_y = coefficient(right.even, n - i) - coefficient(right.odd, n - i)
   congruence.multiply_congruences(x, exact_x, y, exact_y, m)
-  prove four_products(left, right, n, count) == four_products(left, right, n, i) + exact_x * exact_y
   add_congruences(
     partial_product(left.gap, right.gap, n, i),
     four_products(left, right, n, i),
