@@ -2,6 +2,7 @@ import big { Integer }
 import random
 import recurrence { ModulusTooSmall }
 import ./plain { Sequence }
+import ./samples
 
 fn expect_shortest_rule(terms: [u64], modulus: u64) {
   rule = recurrence.find_modulo_unsigned(terms, modulus)
@@ -15,30 +16,23 @@ fn expect_shortest_rule(terms: [u64], modulus: u64) {
   expect plain.has_rule_of_order(terms, order, modulus)
 }
 
-// Returns every list of this many residues.
-fn all_lists(size: Size, modulus: Int) -> List<List<u64>> {
-  List.filled_by(modulus.pow(size), digits => {
-    List.filled_by(size, place => u64(digits / modulus.pow(place) % modulus))
-  })
-}
-
 test "every short sequence gets its shortest rule for a small modulus" {
   (modulus, longest) = each((4, 7), (6, 5), (8, 5), (9, 4), (12, 4))
   for size in 0..=longest {
-    for terms in all_lists(size, modulus) { expect_shortest_rule(terms, u64(modulus)) }
+    for terms in samples.all_lists(size, modulus) { expect_shortest_rule(terms, u64(modulus)) }
   }
 }
 
 test "terms that share factors with the modulus get their shortest rule" (seed: u64) {
   var rng = random.new(seed)
-  for modulus in plain.composites {
-    expect_shortest_rule(plain.awkward_residues(edit rng, rng.below(24), modulus), modulus)
+  for modulus in samples.composites {
+    expect_shortest_rule(samples.awkward_residues(edit rng, rng.below(24), modulus), modulus)
 
-    var terms = plain.awkward_sequence(edit rng, rng.below(12), modulus).terms(1 + rng.below(30))
+    var terms = samples.awkward_sequence(edit rng, rng.below(12), modulus).terms(1 + rng.below(30))
     expect_shortest_rule(terms, modulus)
 
     at = rng.below(terms.size)
-    terms[at] = plain.add(terms[at], plain.awkward_residues(edit rng, 1, modulus)[0], modulus)
+    terms[at] = plain.add(terms[at], samples.awkward_residues(edit rng, 1, modulus)[0], modulus)
     expect_shortest_rule(terms, modulus)
   }
 }
@@ -50,15 +44,15 @@ test "terms that each lose a factor need a rule as long as they are" {
 
 test "a prime gets the rule that `find` gives, confirmed or not" (seed: u64) {
   var rng = random.new(seed)
-  for prime in plain.primes {
-    terms = plain.random_sequence(edit rng, rng.below(16), prime).terms(rng.below(30))
+  for prime in samples.primes {
+    terms = samples.random_sequence(edit rng, rng.below(16), prime).terms(rng.below(30))
     expected = recurrence.find_unsigned(terms, prime)
     expect "{recurrence.find_modulo_unsigned(terms, prime)}" == "{expected}"
   }
 }
 
 test "the same residues give the same rule, in any of the three forms" (terms: [Int; 9]) {
-  modulus = each(plain.composites)
+  modulus = each(samples.composites)
   residues = terms.map(term => u64(i128(term).floor_mod(modulus)))
   multiple = Integer.from_int(-11).pow(99).mul(big.Nat.from_u64(modulus).to_integer())
   exact = terms.map(term => Integer.from_int(term).add(multiple))

@@ -1,6 +1,7 @@
 import random
 import recurrence
 import ./plain
+import ./samples
 
 fn shown_rule(terms: [Int]) -> Text { "{recurrence.find(terms, 101)}" }
 
@@ -24,9 +25,9 @@ test "the factorials follow no linear rule, and aren't confirmed" {
 
 test "the spare terms are predicted by a rule that never saw them" (seed: u64) {
   var rng = random.new(seed)
-  for prime in plain.primes {
+  for prime in samples.primes {
     order = rng.below(16)
-    terms = plain.random_sequence(edit rng, order, prime).terms(rng.below(40))
+    terms = samples.random_sequence(edit rng, order, prime).terms(rng.below(40))
     rule = recurrence.find_unsigned(terms, prime)
     expect rule.spare_terms() >= terms.size - 2 * order
 

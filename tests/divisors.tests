@@ -2,8 +2,7 @@ import big { Nat }
 import random
 import recurrence { Answer, ModulusTooSmall, NotADivisor, Rule, find_modulo, find_modulo_unsigned }
 import ./plain { Sequence }
-
-const fibonacci: List<Int> = [0, 1, 1, 2, 3, 5, 8, 13]
+import ./samples { fibonacci }
 
 // Checks the answers at the index 10^zeros.
 fn expect_confirmed(rule: Rule, zeros: Size, term: u64, sum: u64, spare_terms: Size) {
@@ -113,18 +112,6 @@ test "every divisor from 2 on gives a rule, and no other number does" {
   expect rule.modulo(u64.max_value()) fails NotADivisor { .. }
 }
 
-// Returns one of the divisors from 2 on, of a number that's made of `plain.composites`' factors.
-fn random_divisor(edit rng: random.Rng, modulus: u64) -> u64 {
-  var divisor = modulus
-  for factor in [u64(2), 3, 5, 7, 11, 17, 641, 4_294_967_279, 4_294_967_291] {
-    for _ in 0..rng.below(1 << rng.below(7)) {
-      if divisor % factor == 0 and divisor > factor { divisor /= factor }
-    }
-  }
-
-  divisor
-}
-
 fn expect_rule_for(rule: Rule, terms: [u64], modulus: u64) {
   expected = find_modulo_unsigned(terms, modulus)
   expect "{rule}" == "{expected}"
@@ -141,11 +128,11 @@ fn value_of(answer: Answer) -> u64 {
 
 test "it's the rule that the terms give, directly or by way of another divisor" (seed: u64) {
   var rng = random.new(seed)
-  for modulus in plain.composites {
-    terms = plain.awkward_sequence(edit rng, rng.below(10), modulus).terms(rng.below(16))
+  for modulus in samples.composites {
+    terms = samples.awkward_sequence(edit rng, rng.below(10), modulus).terms(rng.below(16))
     rule = find_modulo_unsigned(terms, modulus)
-    middle = random_divisor(edit rng, modulus)
-    last = random_divisor(edit rng, middle)
+    middle = samples.random_divisor(edit rng, modulus)
+    last = samples.random_divisor(edit rng, middle)
     expect_rule_for(rule.modulo(modulus), terms, modulus)
     expect_rule_for(rule.modulo(middle), terms, middle)
     expect_rule_for(rule.modulo(middle).modulo(last), terms, last)
@@ -154,8 +141,7 @@ test "it's the rule that the terms give, directly or by way of another divisor" 
 
 test "every short sequence modulo 12 gets its shortest rule modulo each divisor" {
   (divisor, size) = (each(u64(2), 3, 4, 6), each(0..=4))
-  for digits in 0..12.pow(size) {
-    terms = List.filled_by(size, place => u64(digits / 12.pow(place) % 12))
+  for terms in samples.all_lists(size, 12) {
     rule = find_modulo_unsigned(terms, 12).modulo(divisor)
     (order, residues) = (rule.order(), terms.map(term => term % divisor))
     found = Sequence {
@@ -172,11 +158,11 @@ test "every short sequence modulo 12 gets its shortest rule modulo each divisor"
 
 test "a confirmed rule's distant terms and sums keep their remainders" (seed: u64) {
   var rng = random.new(seed)
-  for modulus in plain.composites {
+  for modulus in samples.composites {
     order = rng.below(10)
-    sequence = plain.awkward_sequence(edit rng, order, modulus)
+    sequence = samples.awkward_sequence(edit rng, order, modulus)
     rule = find_modulo_unsigned(sequence.terms(2 * order + 1 + rng.below(3)), modulus)
-    divisor = random_divisor(edit rng, modulus)
+    divisor = samples.random_divisor(edit rng, modulus)
     lower = rule.modulo(divisor)
     expect lower.spare_terms() >= rule.spare_terms() > 0
 

@@ -2,6 +2,7 @@ import big { Integer, Nat }
 import random
 import recurrence { NotPrime }
 import ./plain { Sequence }
+import ./samples
 
 fn expect_shortest_rule(terms: [u64], prime: u64) {
   rule = recurrence.find_unsigned(terms, prime)
@@ -36,7 +37,7 @@ test "the largest and smallest terms are reduced" {
 }
 
 test "exact terms can have any size and sign" {
-  prime = each(plain.primes)
+  prime = each(samples.primes)
   ratio = Integer.from_int(-11).pow(99)
   rule = recurrence.find_big(List.filled_by(10, n => ratio.pow(n)), prime)
   expected = ratio.div_rem_floor(Nat.from_u64(prime).to_integer())?.remainder
@@ -47,18 +48,15 @@ test "exact terms can have any size and sign" {
 test "every short sequence modulo a small prime gets its shortest rule" {
   (prime, longest) = each((2, 10), (3, 6), (5, 4))
   for size in 0..=longest {
-    for digits in 0..prime.pow(size) {
-      terms = List.filled_by(size, place => u64(digits / prime.pow(place) % prime))
-      expect_shortest_rule(terms, u64(prime))
-    }
+    for terms in samples.all_lists(size, prime) { expect_shortest_rule(terms, u64(prime)) }
   }
 }
 
 test "a sequence gets its shortest rule, even with one term changed" (seed: u64) {
   var rng = random.new(seed)
-  for prime in plain.primes {
+  for prime in samples.primes {
     order = rng.below(16)
-    var terms = plain.random_sequence(edit rng, order, prime).terms(1 + rng.below(40))
+    var terms = samples.random_sequence(edit rng, order, prime).terms(1 + rng.below(40))
     expect_shortest_rule(terms, prime)
 
     at = rng.below(terms.size)
@@ -69,8 +67,8 @@ test "a sequence gets its shortest rule, even with one term changed" (seed: u64)
 
 test "a hundred terms with no pattern get their shortest rule" {
   var rng = random.new(1)
-  prime = each(plain.primes)
-  expect_shortest_rule(plain.random_residues(edit rng, 100, prime), prime)
+  prime = each(samples.primes)
+  expect_shortest_rule(samples.random_residues(edit rng, 100, prime), prime)
 }
 
 test "a modulus that isn't prime is refused" {

@@ -6,7 +6,8 @@
 import big { Nat }
 import random
 import recurrence { Answer }
-import u128
+import ./plain
+import ./samples
 
 const primes: List<u64> = [
   10_007,
@@ -34,11 +35,6 @@ const composites: List<(u64, u64)> = [
   (u64.max_value(), 6_700_417),
 ]
 
-fn multiply(a: u64, b: u64, modulus: u64) -> u64 {
-  product = u128.mul_wide(a, b)
-  product.high.div_wide(product.low, modulus).1
-}
-
 fn power_modulo(base: u64, exponent: Nat, modulus: Nat) -> i128 {
   power = big.pow_mod(Nat.from_u64(base), exponent, modulus) else panic("the modulus isn't 0")
   power.to_integer().to_i128() else panic("the modulus fits in an i128")
@@ -60,7 +56,9 @@ fn matches_closed_forms(order: Size, prime: u64) -> Bool {
   var powers = List.filled(order + 2, u64(1)), terms = List<u64>()
   for _ in 0..2 * order + 2 {
     terms.push(sum_over_bases(order, prime, base => powers[Int(base)]))
-    for base in 2..order + 2 { powers[base] = multiply(powers[base], u64(base), prime) }
+    for base in 2..order + 2 {
+      powers[base] = plain.multiply(powers[base], u64(base), prime)
+    }
   }
 
   index = Nat.from_u64(3).pow(2095)
@@ -70,28 +68,11 @@ fn matches_closed_forms(order: Size, prime: u64) -> Bool {
   rule.term(index) == Answer.confirmed(term, 2) and rule.sum_through(index) == :confirmed(sum, 2)
 }
 
-// Steps from these first terms, by a random rule whose order is their number.
-fn stepped(take terms: List<u64>, count: Size, modulus: u64, edit rng: random.Rng) -> List<u64> {
-  coefficients = List.filled_by(terms.size, _ => rng.next() % modulus)
-  for at in coefficients.size..count {
-    var next: i128 = 0
-    for back, coefficient in coefficients {
-      next += multiply(coefficient, terms[at - 1 - back], modulus)
-    }
-
-    terms.push(u64(next % modulus))
-  }
-
-  terms
-}
-
 fn matches_stepping(order: Size, modulus: u64, edit rng: random.Rng) -> Bool {
-  first = List.filled_by(order, _ => rng.next() % modulus)
-  count = 2 * order + 100 + rng.below(100)
-  terms = stepped(first, count, modulus, edit rng)
+  terms = samples.uniform_sequence(edit rng, order, modulus).terms(2 * order + 100 + rng.below(100))
   rule = recurrence.find_modulo_unsigned(terms[..2 * order + 1], modulus)
   last = Nat.from_u64(u64(terms.size - 1))
-  sum = u64(terms.sum(term => i128(term)) % modulus)
+  sum = plain.sum(terms, modulus)
   rule.term(last) == Answer.confirmed(terms[terms.size - 1], rule.spare_terms())
     and rule.sum_through(last) == :confirmed(sum, rule.spare_terms())
 }
@@ -107,7 +88,7 @@ fn matches_cycle(period: Size, modulus: u64, edit rng: random.Rng) -> Bool {
     laps.mul(Nat.from_u64(modulus)).mul(Nat.from_u64(u64(period))).add(Nat.from_u64(u64(last)))
 
   // The count of whole cycles is a multiple of the modulus, so they add up to 0.
-  sum = u64(cycle[..=last].sum(term => i128(term)) % modulus)
+  sum = plain.sum(cycle[..=last], modulus)
   rule.term(index) == Answer.confirmed(cycle[last], rule.spare_terms())
     and rule.sum_through(index) == :confirmed(sum, rule.spare_terms())
 }
@@ -115,13 +96,7 @@ fn matches_cycle(period: Size, modulus: u64, edit rng: random.Rng) -> Bool {
 // Finds a rule of order 2,000 from 4,100 terms. Modulo a factor, its distant term has to be what
 // that factor's own rule gives.
 fn matches_factor(modulus: u64, factor: u64, edit rng: random.Rng) -> Bool {
-  // The slowest terms to find a rule for are those that lose their small factors one at a time.
-  var first = List.filled_by(2000, _ => rng.next() % modulus)
-  for at in 0..first.size {
-    for _ in 0..(1999 - at) / 31 { first[at] = multiply(first[at], 30, modulus) }
-  }
-
-  terms = stepped(first, 4100, modulus, edit rng)
+  terms = samples.long_awkward_terms(edit rng, modulus)
   index = Nat.from_u64(3).pow(2095)
   recurrence.find_modulo_unsigned(terms, modulus).term(index) is :confirmed(value, spare_terms)
     and recurrence.find_modulo_unsigned(terms, factor).term(index) is :confirmed(expected, _)

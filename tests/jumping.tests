@@ -2,6 +2,7 @@ import big { Nat }
 import random
 import recurrence { Answer }
 import ./plain
+import ./samples
 
 fn value_of(answer: Answer) -> u64 {
   match answer {
@@ -34,9 +35,9 @@ test "a jump gives back each supplied term, whatever they were" (terms: List<Int
 
 test "a jump gives what stepping gives" (seed: u64) {
   var rng = random.new(seed)
-  for prime in plain.primes {
+  for prime in samples.primes {
     order = rng.below(20)
-    terms = plain.random_sequence(edit rng, order, prime).terms(300)
+    terms = samples.random_sequence(edit rng, order, prime).terms(300)
     rule = recurrence.find_unsigned(terms[..2 * order + rng.below(3)], prime)
     for at in [0, 1, 255, 256, rng.below(300), rng.below(300)] {
       expect value_of(rule.term(nat(at))) == terms[at]
@@ -45,20 +46,20 @@ test "a jump gives what stepping gives" (seed: u64) {
 }
 
 test "a jump gives what stepping gives, at every order that a hundred terms can settle" {
-  prime = each(plain.primes)
+  prime = each(samples.primes)
   var rng = random.new(prime)
   for order in 1..=50 {
-    terms = plain.random_sequence(edit rng, order, prime).terms(200 + rng.below(200))
+    terms = samples.random_sequence(edit rng, order, prime).terms(200 + rng.below(200))
     rule = recurrence.find_unsigned(terms[..100], prime)
     expect value_of(rule.term(nat(terms.size - 1))) == terms.last()
   }
 }
 
 test "a jump of hundreds of digits agrees with another method" {
-  prime = each(plain.primes)
+  prime = each(samples.primes)
   var rng = random.new(prime)
   for order in [1, 2, 5, 17] {
-    sequence = plain.random_sequence(edit rng, order, prime)
+    sequence = samples.random_sequence(edit rng, order, prime)
     rule = recurrence.find_unsigned(sequence.terms(100), prime)
     for index in [Nat.from_u64(u64.max_value()), nat(1).shl(64), Nat.from_bytes(rng.bytes(125))] {
       expect value_of(rule.term(index)) == sequence.distant_term(index)
@@ -69,7 +70,7 @@ test "a jump of hundreds of digits agrees with another method" {
 test "modulo 2, a jump of thousands of digits agrees with another method" {
   order = each(5, 17, 33)
   var rng = random.new(u64(order))
-  sequence = plain.random_sequence(edit rng, order, 2)
+  sequence = samples.random_sequence(edit rng, order, 2)
   rule = recurrence.find_unsigned(sequence.terms(100), 2)
 
   // A wrong jump would get one bit right half of the time, so a run of terms is compared.
@@ -97,9 +98,9 @@ test "a sum includes the term at its index, and is as confirmed as its rule" {
 
 test "a running sum gives what adding the stepped terms gives" (seed: u64) {
   var rng = random.new(seed)
-  for prime in plain.primes {
+  for prime in samples.primes {
     order = rng.below(20)
-    terms = plain.random_sequence(edit rng, order, prime).terms(60)
+    terms = samples.random_sequence(edit rng, order, prime).terms(60)
     rule = recurrence.find_unsigned(terms[..2 * order], prime)
     var sum: u64 = 0
     for at, term in terms {
@@ -110,7 +111,7 @@ test "a running sum gives what adding the stepped terms gives" (seed: u64) {
 }
 
 test "a distant sum of cubes is the square of a triangular number" {
-  prime = each(plain.primes)
+  prime = each(samples.primes)
   cubes = recurrence.find(List.filled_by(100, n => n.pow(3)), prime)
   index = nat(11).pow(500)
   exact = index.mul(index.add(nat(1))).shr(1).pow(2)

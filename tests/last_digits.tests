@@ -2,8 +2,7 @@ import big { Integer, Nat }
 import random
 import recurrence { Answer, NotPrime, Rule, find_modulo }
 import ./plain { Sequence }
-
-const fibonacci: List<Int> = [0, 1, 1, 2, 3, 5, 8, 13]
+import ./samples { fibonacci }
 
 fn shown_rule(terms: [Int], modulus: u64) -> Text { "{find_modulo(terms, modulus)}" }
 
@@ -96,7 +95,7 @@ test "the odd numbers need a longer rule modulo 12 than modulo 4" {
 
 fn expect_same_as_stepping(rule: Rule, sequence: Sequence, last: Size) {
   (index, terms) = (Nat.from_u64(u64(last)), sequence.terms(last + 1))
-  sum = u64(terms.sum(term => i128(term)) % sequence.modulus)
+  sum = plain.sum(terms, sequence.modulus)
   for (answer, value) in [(rule.term(index), terms[last]), (rule.sum_through(index), sum)] {
     expect answer
       == if rule.is_confirmed() {
@@ -109,8 +108,8 @@ fn expect_same_as_stepping(rule: Rule, sequence: Sequence, last: Size) {
 
 test "terms and sums are what stepping gives, confirmed or not" (seed: u64) {
   var rng = random.new(seed)
-  for modulus in plain.composites {
-    terms = plain.awkward_sequence(edit rng, rng.below(20), modulus).terms(rng.below(50))
+  for modulus in samples.composites {
+    terms = samples.awkward_sequence(edit rng, rng.below(20), modulus).terms(rng.below(50))
     rule = recurrence.find_modulo_unsigned(terms, modulus)
     found = Sequence { first: terms[..rule.order()], coefficients: rule.coefficients(), modulus }
     expect_same_as_stepping(rule, found, rng.below(200))

@@ -3,7 +3,7 @@
 import big { Nat }
 import random
 import recurrence { Answer, find_modulo_unsigned }
-import u128
+import ./samples
 
 const divisions: List<(u64, u64)> = [
   (1_000_000_000, 1000),
@@ -15,32 +15,6 @@ const divisions: List<(u64, u64)> = [
   (u64.max_value(), 6_700_417),
 ]
 
-fn multiply(a: u64, b: u64, modulus: u64) -> u64 {
-  product = u128.mul_wide(a, b)
-  product.high.div_wide(product.low, modulus).1
-}
-
-// Returns 4,100 terms of a random rule of order 2,000. The first ones lose their small factors one
-// at a time, which makes the rule slow to find.
-fn awkward_terms(modulus: u64, edit rng: random.Rng) -> List<u64> {
-  coefficients = List.filled_by(2000, _ => rng.next() % modulus)
-  var terms = List.filled_by(2000, _ => rng.next() % modulus)
-  for at in 0..2000 {
-    for _ in 0..(1999 - at) / 31 { terms[at] = multiply(terms[at], 30, modulus) }
-  }
-
-  for at in 2000..4100 {
-    var next: i128 = 0
-    for back, coefficient in coefficients {
-      next += multiply(coefficient, terms[at - 1 - back], modulus)
-    }
-
-    terms.push(u64(next % modulus))
-  }
-
-  terms
-}
-
 fn is_remainder(lower: Answer, upper: Answer, divisor: u64) -> Bool {
   lower is :confirmed(remainder, _)
     and upper is :confirmed(value, _)
@@ -51,7 +25,7 @@ fn main() -> u8 {
   var rng = random.new(1)
   index = Nat.from_u64(3).pow(2095)
   for (modulus, divisor) in divisions {
-    terms = awkward_terms(modulus, edit rng)
+    terms = samples.long_awkward_terms(edit rng, modulus)
     rule = find_modulo_unsigned(terms, modulus)
     lower = rule.modulo(divisor)
     if "{lower}" != "{find_modulo_unsigned(terms, divisor)}" {

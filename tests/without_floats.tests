@@ -2,6 +2,7 @@ import big { Nat }
 import random
 import recurrence { Answer, Rule }
 import ./plain { Sequence }
+import ./samples { fibonacci }
 
 fn nat(number: Int) -> Nat { Nat.from_u64(u64(number)) }
 
@@ -11,7 +12,7 @@ fn expect_both_ways(rule: Rule, index: Nat, term: Answer, sum: Answer) {
 }
 
 test "both ways give the Fibonacci numbers and their sums" {
-  rule = recurrence.find([0, 1, 1, 2, 3, 5, 8, 13], 1_000_000_007)
+  rule = recurrence.find(fibonacci, 1_000_000_007)
   expect_both_ways(rule, nat(10).pow(300), :confirmed(156_017_169, 4), :confirmed(803_312_027, 4))
   expect_both_ways(rule, nat(0), :confirmed(0, 4), :confirmed(0, 4))
 }
@@ -33,14 +34,14 @@ test "both ways mark a guess as unconfirmed" {
 
 test "both ways give what stepping gives, with their rule's mark" (seed: u64) {
   var rng = random.new(seed)
-  for modulus in plain.primes + plain.composites {
-    supplied = plain.random_sequence(edit rng, rng.below(20), modulus).terms(rng.below(50))
+  for modulus in samples.primes + samples.composites {
+    supplied = samples.random_sequence(edit rng, rng.below(20), modulus).terms(rng.below(50))
     rule = recurrence.find_modulo_unsigned(supplied, modulus)
     found = Sequence { first: supplied[..rule.order()], coefficients: rule.coefficients(), modulus }
 
     last = rng.below(200)
     terms = found.terms(last + 1)
-    (term, sum) = (terms[last], u64(terms.sum(value => i128(value)) % modulus))
+    (term, sum) = (terms[last], plain.sum(terms, modulus))
     spare_terms = supplied.size - 2 * rule.order()
     if spare_terms > 0 {
       expect_both_ways(rule, nat(last), :confirmed(term, spare_terms), :confirmed(sum, spare_terms))

@@ -1,32 +1,12 @@
 // Slow and obvious versions to compare the package with. They use none of its code.
+//
+// This and samples.stet aren't .tests files, since the programs that test/ runs import them too.
 import big { Nat }
-import random
 import u128
 
-// The smallest primes, the usual ones, and those on each side of 2^31, 2^32 and 2^63.
-pub const primes: List<u64> = [
-  2, 3, 7, 998_244_353, 1_000_000_007, 2_147_483_647, 2_147_483_659, 4_294_967_291, 4_294_967_311,
-  9_223_372_036_854_775_783, 9_223_372_036_854_775_837, 18_446_744_073_709_551_557,
-]
-
-// Small ones, the usual ones, and those with the most, the largest and the most repeated factors.
-pub const composites: List<u64> = [
-  4,
-  12,
-  561,
-  1000,
-  1_000_000_000,
-  1 << 32,
-  1 << 63,
-  u64(3).pow(40),
-  u64(6).pow(24),
-  614_889_782_588_491_410,  // The first fifteen primes
-  u64(4_294_967_291) * 4_294_967_291,
-  u64(4_294_967_291) * 4_294_967_279,
-  u64.max_value(),
-]
-
 pub fn add(a: u64, b: u64, modulus: u64) -> u64 { u64((i128(a) + b) % modulus) }
+
+pub fn sum(terms: [u64], modulus: u64) -> u64 { u64(terms.sum(term => i128(term)) % modulus) }
 
 pub fn multiply(a: u64, b: u64, modulus: u64) -> u64 {
   product = u128.mul_wide(a, b)
@@ -44,12 +24,12 @@ pub data Sequence { first: List<u64>, coefficients: List<u64>, modulus: u64 }
 pub fn Sequence.terms(self, count: Size) -> List<u64> {
   var terms = copy @first.first_items(count)
   while terms.size < count {
-    var next: u64 = 0
+    var next: i128 = 0
     for back, coefficient in @coefficients {
-      add_product(edit next, coefficient, terms[terms.size - 1 - back], @modulus)
+      next += multiply(coefficient, terms[terms.size - 1 - back], @modulus)
     }
 
-    terms.push(next)
+    terms.push(u64(next % @modulus))
   }
 
   terms
@@ -114,39 +94,4 @@ pub fn has_rule_of_order(terms: [u64], order: Size, modulus: u64) -> Bool {
   }
 
   equations.all(equation => equation[order] == 0)
-}
-
-// Zeros and the largest residue are favored, since they cause the odd cases.
-pub fn random_residues(edit rng: random.Rng, count: Size, modulus: u64) -> List<u64> {
-  List.filled_by(count, _ => match rng.below(6) {
-    0 => 0
-    1 => modulus - 1
-    else => rng.next() % modulus
-  })
-}
-
-pub fn random_sequence(edit rng: random.Rng, order: Size, modulus: u64) -> Sequence {
-  first = random_residues(edit rng, order, modulus)
-  Sequence { first, coefficients: random_residues(edit rng, order, modulus), modulus }
-}
-
-// Returns residues that share any number of factors with one of `composites`.
-pub fn awkward_residues(edit rng: random.Rng, count: Size, modulus: u64) -> List<u64> {
-  factors = [u64(2), 3, 5, 7, 11, 17, 641, 4_294_967_279, 4_294_967_291].filter(
-    factor => modulus % factor == 0
-  )
-  most_factors = 1 << rng.below(7)
-  var residues = random_residues(edit rng, count, modulus)
-  for edit residue in residues {
-    for _ in 0..rng.between(0, min(most_factors, modulus.bit_width())) {
-      residue = multiply(residue, factors[rng.below(factors.size)], modulus)
-    }
-  }
-
-  residues
-}
-
-pub fn awkward_sequence(edit rng: random.Rng, order: Size, modulus: u64) -> Sequence {
-  first = awkward_residues(edit rng, order, modulus)
-  Sequence { first, coefficients: awkward_residues(edit rng, order, modulus), modulus }
 }
