@@ -1,6 +1,6 @@
 import random
 import ./extremes { series_of }
-import ./integer_jump
+import ./integer_jump { expect_same_in_integers }
 
 // The primes from 2^32 up have digits of 11, 14, 16, 20 and 21 bits.
 const moduli: List<u64> = [
@@ -27,18 +27,13 @@ const moduli: List<u64> = [
   u64.max_value(),
 ]
 
-fn expect_same_in_integers(series: Series, index: u64) {
-  at = Nat.from_u64(index)
-  expect term(series, at) == integer_jump.term(series, at)
-}
-
 test "it agrees with the jump in integers" (seed: u64, index: u64) {
   var rng = random.new(seed)
   for modulus in moduli {
     order = rng.between(1, 70)
     numerator = List.filled_by(order, _ => rng.next() % modulus)
     denominator = List.filled_by(order + 1, at => if at == 0 { 1 } else { rng.next() % modulus })
-    expect_same_in_integers(series_of(numerator, denominator, modulus), index)
+    expect_same_in_integers(term, series_of(numerator, denominator, modulus), index)
   }
 }
 
@@ -63,8 +58,8 @@ test "no sum is rounded when every product is as large as it can be" {
     denominator[0] = 1
 
     series = series_of(List.filled(order, large), denominator, modulus)
-    expect_same_in_integers(series, 1000)
-    expect_same_in_integers(series, 1001)
+    expect_same_in_integers(term, series, 1000)
+    expect_same_in_integers(term, series, 1001)
   }
 }
 
@@ -81,8 +76,8 @@ test "no sum is rounded when the numerator and the denominator are large in diff
       denominator[0] = 1
 
       series = series_of(List.filled(order, top), denominator, modulus)
-      expect_same_in_integers(series, 1000)
-      expect_same_in_integers(series, 1001)
+      expect_same_in_integers(term, series, 1000)
+      expect_same_in_integers(term, series, 1001)
     }
   }
 }
@@ -92,5 +87,5 @@ test "modulo 2, it agrees at each end of a piece and of a vector" {
   var rng = random.new(u64(order))
   numerator = List.filled_by(order, _ => rng.next() % 2)
   denominator = List.filled_by(order + 1, at => if at % order == 0 { 1 } else { rng.next() % 2 })
-  expect_same_in_integers(series_of(numerator, denominator, 2), 0xa6f3)
+  expect_same_in_integers(term, series_of(numerator, denominator, 2), 0xa6f3)
 }

@@ -1,6 +1,6 @@
 import random
 import ./extremes
-import ./integer_jump
+import ./integer_jump { expect_same_in_integers }
 
 // The last two have the longest lattices, so that they need more digits than others of their size.
 const primes: List<u64> = [
@@ -30,16 +30,12 @@ fn series_by(order: Size, modulus: u64, coefficient: fn(Int) -> u64) -> Series {
   extremes.series_of(List.filled_by(order, coefficient), denominator, modulus)
 }
 
-fn expect_same_in_integers(series: Series, index: u64) {
-  at = Nat.from_u64(index)
-  expect term(series, at) == integer_jump.term(series, at)
-}
-
 test "it agrees with the jump in integers" (seed: u64, index: u16) {
   moduli = each(primes, composites)
   var rng = random.new(seed)
   modulus = moduli[rng.below(moduli.size)]
-  expect_same_in_integers(series_by(rng.between(1, 150), modulus, _ => rng.next() % modulus), index)
+  series = series_by(rng.between(1, 150), modulus, _ => rng.next() % modulus)
+  expect_same_in_integers(term, series, index)
 }
 
 test "it agrees at each end of every size of transform" {
@@ -48,10 +44,8 @@ test "it agrees at each end of every size of transform" {
   var rng = random.new(u64(size))
   for order in [size - 1, size] {
     modulus = moduli[rng.below(moduli.size)]
-    expect_same_in_integers(
-      series_by(order, modulus, _ => rng.next() % modulus),
-      u64(2 * order - 3),
-    )
+    series = series_by(order, modulus, _ => rng.next() % modulus)
+    expect_same_in_integers(term, series, u64(2 * order - 3))
   }
 }
 
@@ -66,8 +60,6 @@ test "sums are exact when all the coefficients are the same large pair" {
   }) else panic("there are candidates")
 
   // With no odd powers, Q(-x) is Q(x), and all the products have one sign.
-  expect_same_in_integers(
-    series_by(2047, modulus, at => if at % 2 == 0 { largest } else { 0 }),
-    4094,
-  )
+  series = series_by(2047, modulus, at => if at % 2 == 0 { largest } else { 0 })
+  expect_same_in_integers(term, series, 4094)
 }

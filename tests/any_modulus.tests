@@ -1,39 +1,31 @@
 import big { Integer }
 import random
-import recurrence { ModulusTooSmall }
-import ./plain { Sequence }
+import recurrence { ModulusTooSmall, find_modulo_unsigned }
+import ./checks { expect_shortest_rule }
+import ./plain
 import ./samples
-
-fn expect_shortest_rule(terms: [u64], modulus: u64) {
-  rule = recurrence.find_modulo_unsigned(terms, modulus)
-  (order, coefficients) = (rule.order(), rule.coefficients())
-  expect rule.modulus() == modulus and coefficients.size == order
-  expect coefficients.all(coefficient => coefficient < modulus)
-  expect Sequence { first: terms[..order], coefficients, modulus }.terms(terms.size) == terms
-
-  // A still shorter rule would be one of these too, with zeros added.
-  expect order == 0 or not plain.has_rule_of_order(terms, order - 1, modulus)
-  expect plain.has_rule_of_order(terms, order, modulus)
-}
 
 test "every short sequence gets its shortest rule for a small modulus" {
   (modulus, longest) = each((4, 7), (6, 5), (8, 5), (9, 4), (12, 4))
   for size in 0..=longest {
-    for terms in samples.all_lists(size, modulus) { expect_shortest_rule(terms, u64(modulus)) }
+    for terms in samples.all_lists(size, modulus) {
+      expect_shortest_rule(find_modulo_unsigned(terms, u64(modulus)), terms, u64(modulus))
+    }
   }
 }
 
 test "terms that share factors with the modulus get their shortest rule" (seed: u64) {
   var rng = random.new(seed)
   for modulus in samples.composites {
-    expect_shortest_rule(samples.awkward_residues(edit rng, rng.below(24), modulus), modulus)
+    residues = samples.awkward_residues(edit rng, rng.below(24), modulus)
+    expect_shortest_rule(find_modulo_unsigned(residues, modulus), residues, modulus)
 
     var terms = samples.awkward_sequence(edit rng, rng.below(12), modulus).terms(1 + rng.below(30))
-    expect_shortest_rule(terms, modulus)
+    expect_shortest_rule(find_modulo_unsigned(terms, modulus), terms, modulus)
 
     at = rng.below(terms.size)
     terms[at] = plain.add(terms[at], samples.awkward_residues(edit rng, 1, modulus)[0], modulus)
-    expect_shortest_rule(terms, modulus)
+    expect_shortest_rule(find_modulo_unsigned(terms, modulus), terms, modulus)
   }
 }
 
@@ -47,7 +39,7 @@ test "a prime gets the rule that `find` gives, confirmed or not" (seed: u64) {
   for prime in samples.primes {
     terms = samples.random_sequence(edit rng, rng.below(16), prime).terms(rng.below(30))
     expected = recurrence.find_unsigned(terms, prime)
-    expect "{recurrence.find_modulo_unsigned(terms, prime)}" == "{expected}"
+    expect "{find_modulo_unsigned(terms, prime)}" == "{expected}"
   }
 }
 
@@ -58,9 +50,9 @@ test "the same residues give the same rule, in any of the three forms" (terms: [
   exact = terms.map(term => Integer.from_int(term).add(multiple))
   largest = residues.map(residue => residue + (u64.max_value() - residue) / modulus * modulus)
 
-  expected = recurrence.find_modulo_unsigned(residues, modulus).coefficients()
+  expected = find_modulo_unsigned(residues, modulus).coefficients()
   expect recurrence.find_modulo(terms, modulus).coefficients() == expected
-  expect recurrence.find_modulo_unsigned(largest, modulus).coefficients() == expected
+  expect find_modulo_unsigned(largest, modulus).coefficients() == expected
   expect recurrence.find_modulo_big(exact, modulus).coefficients() == expected
 }
 
@@ -69,7 +61,7 @@ test "the moduli 0 and 1 are refused" {
   expect recurrence.find_modulo([-12, 0, 24], 1) fails ModulusTooSmall { modulus: 1 }
   for modulus in [u64(0), 1] {
     expect recurrence.find_modulo([], modulus) fails ModulusTooSmall { .. }
-    expect recurrence.find_modulo_unsigned([], modulus) fails ModulusTooSmall { .. }
+    expect find_modulo_unsigned([], modulus) fails ModulusTooSmall { .. }
     expect recurrence.find_modulo_big([], modulus) fails ModulusTooSmall { .. }
   }
 }

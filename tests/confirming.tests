@@ -1,6 +1,6 @@
 import random
 import recurrence
-import ./plain
+import ./checks { sequence_of }
 import ./samples
 
 fn shown_rule(terms: [Int]) -> Text { "{recurrence.find(terms, 101)}" }
@@ -32,8 +32,6 @@ test "the spare terms are predicted by a rule that never saw them" (seed: u64) {
     expect rule.spare_terms() >= terms.size - 2 * order
 
     blind = recurrence.find_unsigned(terms[..terms.size - rule.spare_terms()], prime)
-    first = terms[..blind.order()]
-    predicted = plain.Sequence { first, coefficients: blind.coefficients(), modulus: prime }
-    expect predicted.terms(terms.size) == terms
+    expect sequence_of(blind, terms).terms(terms.size) == terms
   }
 }

@@ -1,44 +1,37 @@
 import big { Nat }
 import random
-import recurrence { Answer, ModulusTooSmall, NotADivisor, Rule, find_modulo, find_modulo_unsigned }
-import ./plain { Sequence }
+import recurrence { ModulusTooSmall, NotADivisor, Rule, find_modulo, find_modulo_unsigned }
+import ./checks { expect_answers, expect_shortest_rule, nat, value_of }
 import ./samples { fibonacci }
-
-// Checks the answers at the index 10^zeros.
-fn expect_confirmed(rule: Rule, zeros: Size, term: u64, sum: u64, spare_terms: Size) {
-  index = Nat.from_u64(10).pow(zeros)
-  expect rule.term(index) == :confirmed(term, spare_terms)
-  expect rule.sum_through(index) == :confirmed(sum, spare_terms)
-}
 
 test "the last nine digits give the last three, and stay usable" {
   nine = find_modulo(fibonacci, 1_000_000_000)
   three = nine.modulo(1000)
   expect "{three}" == "a(n) = a(n-1) + a(n-2) mod 1000 for n >= 2, confirmed by 4 spare terms"
-  expect_confirmed(three, 300, term: 875, sum: 375, spare_terms: 4)
-  expect_confirmed(nine, 300, term: 560_546_875, sum: 21_484_375, spare_terms: 4)
+  expect_answers(three, nat(10).pow(300), term: 875, sum: 375, spare_terms: 4)
+  expect_answers(nine, nat(10).pow(300), term: 560_546_875, sum: 21_484_375, spare_terms: 4)
 }
 
 test "a rule can be taken down again" {
   eight = find_modulo(fibonacci, 1_000_000_000).modulo(1000).modulo(8)
   two = eight.modulo(2)
   expect eight.coefficients() == [1, 1] and two.coefficients() == [1, 1]
-  expect_confirmed(eight, 300, term: 3, sum: 7, spare_terms: 4)
-  expect_confirmed(two, 300, term: 1, sum: 1, spare_terms: 4)
+  expect_answers(eight, nat(10).pow(300), term: 3, sum: 7, spare_terms: 4)
+  expect_answers(two, nat(10).pow(300), term: 1, sum: 1, spare_terms: 4)
 }
 
 test "the largest moduli can be taken down" {
   prime = find_modulo(fibonacci, u64.max_value()).modulo(6_700_417)
-  expect_confirmed(prime, 300, term: 2_541_099, sum: 2_590_873, spare_terms: 4)
+  expect_answers(prime, nat(10).pow(300), term: 2_541_099, sum: 2_590_873, spare_terms: 4)
 
   power = find_modulo(fibonacci, 1 << 63).modulo(1 << 32)
-  expect_confirmed(power, 300, term: 2_154_426_939, sum: 1_084_156_759, spare_terms: 4)
+  expect_answers(power, nat(10).pow(300), term: 2_154_426_939, sum: 1_084_156_759, spare_terms: 4)
 }
 
 test "the coefficients are reduced and printed for the divisor" {
   rule = find_modulo([0, 1, 4, 15, 56, 209], 1_000_000_000)
   expect rule.modulo(1000).coefficients() == [4, 999]
-  expect_confirmed(rule.modulo(1000), 100, term: 216, sum: 576, spare_terms: 2)
+  expect_answers(rule.modulo(1000), nat(10).pow(100), term: 216, sum: 576, spare_terms: 2)
   expect "{rule.modulo(5)}"
     == "a(n) = -a(n-1) - a(n-2) mod 5 for n >= 2, confirmed by 2 spare terms"
 }
@@ -46,15 +39,15 @@ test "the coefficients are reduced and printed for the divisor" {
 test "an unconfirmed rule can be taken down" {
   rule = find_modulo([0, 1, 1, 2], 1000).modulo(10)
   expect "{rule}" == "a(n) = a(n-1) + a(n-2) mod 10 for n >= 2, unconfirmed"
-  expect rule.term(Nat.from_u64(10)) == :unconfirmed(5)
-  expect rule.sum_through(Nat.from_u64(10)) == :unconfirmed(3)
+  expect rule.term(nat(10)) == :unconfirmed(5)
+  expect rule.sum_through(nat(10)) == :unconfirmed(3)
 }
 
 test "a prime's only divisor is itself" {
   rule = recurrence.find(fibonacci, 1_000_000_007)
   same = rule.modulo(1_000_000_007)
   expect "{same}" == "{rule}"
-  expect same.term(Nat.from_u64(10).pow(300)) == :confirmed(156_017_169, 4)
+  expect same.term(nat(10).pow(300)) == :confirmed(156_017_169, 4)
   expect rule.modulo(1000) fails NotADivisor { divisor: 1000, modulus: 1_000_000_007 }
 }
 
@@ -87,7 +80,7 @@ test "a rule that gets shorter has more spare terms" {
 test "a power of 2 has a last digit, and is even" {
   last_digit = find_modulo([2, 4, 8, 16, 32], 1000).modulo(10)
   expect "{last_digit}" == "a(n) = 2 a(n-1) mod 10 for n >= 1, confirmed by 3 spare terms"
-  expect last_digit.term(Nat.from_u64(10).pow(100)) == :confirmed(2, 3)
+  expect last_digit.term(nat(10).pow(100)) == :confirmed(2, 3)
   expect "{last_digit.modulo(2)}" == "a(n) = 0 mod 2 for n >= 0, confirmed by 5 spare terms"
 }
 
@@ -115,15 +108,7 @@ test "every divisor from 2 on gives a rule, and no other number does" {
 fn expect_rule_for(rule: Rule, terms: [u64], modulus: u64) {
   expected = find_modulo_unsigned(terms, modulus)
   expect "{rule}" == "{expected}"
-  for at, term in terms {
-    expect value_of(rule.term(Nat.from_u64(u64(at)))) == term % modulus
-  }
-}
-
-fn value_of(answer: Answer) -> u64 {
-  match answer {
-    :confirmed(value, _) | :unconfirmed(value) => value
-  }
+  for at, term in terms { expect value_of(rule.term(nat(at))) == term % modulus }
 }
 
 test "it's the rule that the terms give, directly or by way of another divisor" (seed: u64) {
@@ -143,16 +128,7 @@ test "every short sequence modulo 12 gets its shortest rule modulo each divisor"
   (divisor, size) = (each(u64(2), 3, 4, 6), each(0..=4))
   for terms in samples.all_lists(size, 12) {
     rule = find_modulo_unsigned(terms, 12).modulo(divisor)
-    (order, residues) = (rule.order(), terms.map(term => term % divisor))
-    found = Sequence {
-      first: residues[..order],
-      coefficients: rule.coefficients(),
-      modulus: divisor,
-    }
-
-    expect found.terms(size) == residues
-    expect order == 0 or not plain.has_rule_of_order(residues, order - 1, divisor)
-    expect rule.spare_terms() == max(size - 2 * order, 0)
+    expect_shortest_rule(rule, terms.map(term => term % divisor), divisor)
   }
 }
 

@@ -1,21 +1,9 @@
 import big { Integer, Nat }
 import random
-import recurrence { NotPrime }
-import ./plain { Sequence }
+import recurrence { NotPrime, find_unsigned }
+import ./checks { expect_shortest_rule }
+import ./plain
 import ./samples
-
-fn expect_shortest_rule(terms: [u64], prime: u64) {
-  rule = recurrence.find_unsigned(terms, prime)
-  order = rule.order()
-  expect rule.prime() == prime and rule.modulus() == prime and rule.coefficients().size == order
-
-  found = Sequence { first: terms[..order], coefficients: rule.coefficients(), modulus: prime }
-  expect found.terms(terms.size) == terms
-
-  // A still shorter rule would be one of these too, with zeros added.
-  expect order == 0 or not plain.has_rule_of_order(terms, order - 1, prime)
-  expect plain.has_rule_of_order(terms, order, prime)
-}
 
 fn coefficients_modulo_101(terms: [Int]) -> List<u64> { recurrence.find(terms, 101).coefficients() }
 
@@ -33,7 +21,7 @@ test coefficients_modulo_101 {
 test "the largest and smallest terms are reduced" {
   largest_prime = u64.max_value() - 58
   expect recurrence.find([1, Int.min_value()], largest_prime).coefficients() == [(1 << 63) - 59]
-  expect recurrence.find_unsigned([1, u64.max_value()], largest_prime).coefficients() == [58]
+  expect find_unsigned([1, u64.max_value()], largest_prime).coefficients() == [58]
 }
 
 test "exact terms can have any size and sign" {
@@ -48,7 +36,9 @@ test "exact terms can have any size and sign" {
 test "every short sequence modulo a small prime gets its shortest rule" {
   (prime, longest) = each((2, 10), (3, 6), (5, 4))
   for size in 0..=longest {
-    for terms in samples.all_lists(size, prime) { expect_shortest_rule(terms, u64(prime)) }
+    for terms in samples.all_lists(size, prime) {
+      expect_shortest_rule(find_unsigned(terms, u64(prime)), terms, u64(prime))
+    }
   }
 }
 
@@ -57,24 +47,25 @@ test "a sequence gets its shortest rule, even with one term changed" (seed: u64)
   for prime in samples.primes {
     order = rng.below(16)
     var terms = samples.random_sequence(edit rng, order, prime).terms(1 + rng.below(40))
-    expect_shortest_rule(terms, prime)
+    expect_shortest_rule(find_unsigned(terms, prime), terms, prime)
 
     at = rng.below(terms.size)
     terms[at] = plain.add(terms[at], 1, prime)
-    expect_shortest_rule(terms, prime)
+    expect_shortest_rule(find_unsigned(terms, prime), terms, prime)
   }
 }
 
 test "a hundred terms with no pattern get their shortest rule" {
   var rng = random.new(1)
   prime = each(samples.primes)
-  expect_shortest_rule(samples.random_residues(edit rng, 100, prime), prime)
+  terms = samples.random_residues(edit rng, 100, prime)
+  expect_shortest_rule(find_unsigned(terms, prime), terms, prime)
 }
 
 test "a modulus that isn't prime is refused" {
   modulus = each(u64(0), 1, 4, 561, 1_000_000_000, u64.max_value())
   expect recurrence.find([1, 1, 1], modulus) fails NotPrime { .. }
-  expect recurrence.find_unsigned([], modulus) fails NotPrime { .. }
+  expect find_unsigned([], modulus) fails NotPrime { .. }
   expect recurrence.find_big([], modulus) fails NotPrime { .. }
 }
 

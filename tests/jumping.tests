@@ -1,16 +1,9 @@
 import big { Nat }
 import random
-import recurrence { Answer }
+import recurrence
+import ./checks { nat, value_of }
 import ./plain
 import ./samples
-
-fn value_of(answer: Answer) -> u64 {
-  match answer {
-    :confirmed(value, _) | :unconfirmed(value) => value
-  }
-}
-
-fn nat(number: Int) -> Nat { Nat.from_u64(u64(number)) }
 
 test "an answer says how many terms confirmed its rule" {
   confirmed = recurrence.find([0, 1, 1, 2, 3, 5], 101).term(nat(10))

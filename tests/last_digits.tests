@@ -1,6 +1,7 @@
-import big { Integer, Nat }
+import big { Integer }
 import random
-import recurrence { Answer, NotPrime, Rule, find_modulo }
+import recurrence { NotPrime, find_modulo }
+import ./checks { expect_answers, expect_same_as_stepping, nat, sequence_of }
 import ./plain { Sequence }
 import ./samples { fibonacci }
 
@@ -17,13 +18,6 @@ test shown_rule {
 
 expect recurrence.find(fibonacci, 1000) fails NotPrime { modulus: 1000 }
 
-// Checks the answers at the index 10^zeros.
-fn expect_confirmed(rule: Rule, zeros: Size, term: u64, sum: u64, spare_terms: Size) {
-  index = Nat.from_u64(10).pow(zeros)
-  expect rule.term(index) == :confirmed(term, spare_terms)
-  expect rule.sum_through(index) == :confirmed(sum, spare_terms)
-}
-
 test "the Fibonacci numbers keep their rule for any modulus" {
   cases: List<(u64, u64, u64)> = [
     (1000, 875, 375),
@@ -36,7 +30,7 @@ test "the Fibonacci numbers keep their rule for any modulus" {
   for (modulus, term, sum) in cases {
     rule = find_modulo(fibonacci, modulus)
     expect rule.coefficients() == [1, 1]
-    expect_confirmed(rule, 300, term, sum, spare_terms: 4)
+    expect_answers(rule, nat(10).pow(300), term, sum, spare_terms: 4)
   }
 }
 
@@ -68,21 +62,21 @@ test "the last nine digits of a count of tilings come from exact or reduced term
     find_modulo(reduced, 1_000_000_000),
   ] {
     expect rule.order() == 16
-    expect_confirmed(rule, 300, term: 859_665_297, sum: 432_793_718, spare_terms: 68)
+    expect_answers(rule, nat(10).pow(300), term: 859_665_297, sum: 432_793_718, spare_terms: 68)
   }
 }
 
 test "either of two tied rules gives the last digits of a power of 2" {
   rule = find_modulo([2, 4, 8, 16, 32], 1000)
   expect rule.coefficients() == [2] or rule.coefficients() == [502]
-  expect_confirmed(rule, 100, term: 752, sum: 502, spare_terms: 3)
+  expect_answers(rule, nat(10).pow(100), term: 752, sum: 502, spare_terms: 3)
 }
 
 test "a rule can be as long as its terms" {
   rule = find_modulo([4, 2, 1], 8)
   expect rule.order() == 3 and not rule.is_confirmed()
-  expect rule.term(Nat.from_u64(2)) == :unconfirmed(1)
-  expect rule.sum_through(Nat.from_u64(2)) == :unconfirmed(7)
+  expect rule.term(nat(2)) == :unconfirmed(1)
+  expect rule.sum_through(nat(2)) == :unconfirmed(7)
 }
 
 test "the odd numbers need a longer rule modulo 12 than modulo 4" {
@@ -90,20 +84,7 @@ test "the odd numbers need a longer rule modulo 12 than modulo 4" {
 
   rule = find_modulo([1, 3, 5, 7, 9, 11], 12)
   expect rule.order() == 2
-  expect_confirmed(rule, 100, term: 9, sum: 1, spare_terms: 2)
-}
-
-fn expect_same_as_stepping(rule: Rule, sequence: Sequence, last: Size) {
-  (index, terms) = (Nat.from_u64(u64(last)), sequence.terms(last + 1))
-  sum = plain.sum(terms, sequence.modulus)
-  for (answer, value) in [(rule.term(index), terms[last]), (rule.sum_through(index), sum)] {
-    expect answer
-      == if rule.is_confirmed() {
-        Answer.confirmed(value, rule.spare_terms())
-      } else {
-        :unconfirmed(value)
-      }
-  }
+  expect_answers(rule, nat(10).pow(100), term: 9, sum: 1, spare_terms: 2)
 }
 
 test "terms and sums are what stepping gives, confirmed or not" (seed: u64) {
@@ -111,8 +92,7 @@ test "terms and sums are what stepping gives, confirmed or not" (seed: u64) {
   for modulus in samples.composites {
     terms = samples.awkward_sequence(edit rng, rng.below(20), modulus).terms(rng.below(50))
     rule = recurrence.find_modulo_unsigned(terms, modulus)
-    found = Sequence { first: terms[..rule.order()], coefficients: rule.coefficients(), modulus }
-    expect_same_as_stepping(rule, found, rng.below(200))
+    expect_same_as_stepping(rule, terms.size, sequence_of(rule, terms), rng.below(200))
   }
 }
 
@@ -126,7 +106,7 @@ test "a confirmed answer is the same by every rule that ties" {
       sequence = Sequence { first: first[..], coefficients: coefficients[..], modulus }
       rule = recurrence.find_modulo_unsigned(sequence.terms(5), modulus)
       expect rule.is_confirmed()
-      expect_same_as_stepping(rule, sequence, 37)
+      expect_same_as_stepping(rule, 5, sequence, 37)
     }
   }
 }

@@ -1,14 +1,13 @@
 // Sequences that follow no linear rule, and yet get a confirmed one. README.md warns of these.
-import big { Nat }
 import recurrence { Answer, Rule }
+import ./checks { nat }
 
 const prime = 1_000_000_007
 
 // Returns the answer that both ways of jumping give.
 fn term(rule: Rule, at: Size) -> Answer {
-  index = Nat.from_u64(u64(at))
-  answer = rule.term(index)
-  expect rule.term_without_floats(index) == answer
+  answer = rule.term(nat(at))
+  expect rule.term_without_floats(nat(at)) == answer
   answer
 }
 
