@@ -43,12 +43,3 @@ pub fn expect_answers(rule: Rule, index: Nat, term: u64, sum: u64, spare_terms: 
 fn marked(value: u64, spare_terms: Size) -> Answer {
   if spare_terms > 0 { :confirmed(value, spare_terms) } else { :unconfirmed(value) }
 }
-
-// Checks the answers at the index `last`, from a rule that was given this many of the terms.
-pub fn expect_same_as_stepping(rule: Rule, supplied_terms: Size, sequence: Sequence, last: Size) {
-  spare_terms = max(supplied_terms - 2 * rule.order(), 0)
-  expect rule.spare_terms() == spare_terms and rule.is_confirmed() == (spare_terms > 0)
-
-  terms = sequence.terms(last + 1)
-  expect_answers(rule, nat(last), terms[last], plain.sum(terms, sequence.modulus), spare_terms)
-}

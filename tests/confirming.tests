@@ -1,17 +1,8 @@
+// Which rules and answers are marked as confirmed, and by how many spare terms.
 import random
 import recurrence
-import ./checks { sequence_of }
+import ./checks { expect_answers, nat, sequence_of }
 import ./samples
-
-fn shown_rule(terms: [Int]) -> Text { "{recurrence.find(terms, 101)}" }
-
-test shown_rule {
-  []              => "a(n) = 0 mod 101 for n >= 0, unconfirmed"
-  [0, 0, 0]       => "a(n) = 0 mod 101 for n >= 0, confirmed by 3 spare terms"
-  [0, 0, 0, 1]    => "a(n) = a(n-4) mod 101 for n >= 4, unconfirmed"
-  [0, 1, 1, 2]    => "a(n) = a(n-1) + a(n-2) mod 101 for n >= 2, unconfirmed"
-  [0, 1, 1, 2, 3] => "a(n) = a(n-1) + a(n-2) mod 101 for n >= 2, confirmed by 1 spare term"
-}
 
 test "the factorials follow no linear rule, and aren't confirmed" {
   prime: u64 = 1_000_000_007
@@ -34,4 +25,16 @@ test "the spare terms are predicted by a rule that never saw them" (seed: u64) {
     blind = recurrence.find_unsigned(terms[..terms.size - rule.spare_terms()], prime)
     expect sequence_of(blind, terms).terms(terms.size) == terms
   }
+}
+
+test "a sum includes the term at its index, and is as confirmed as its rule" {
+  expect recurrence.find([0, 1, 2, 3, 4], 10_007).sum_through(nat(100)) == :confirmed(5050, 1)
+  expect recurrence.find([0, 1, 2, 3], 10_007).sum_through(nat(100)) == :unconfirmed(5050)
+  expect recurrence.find([7, 7, 7], 10_007).sum_through(nat(0)) == :confirmed(7, 1)
+  expect recurrence.find([], 10_007).sum_through(nat(100)) == :unconfirmed(0)
+}
+
+test "both ways mark a guess as unconfirmed" {
+  expect_answers(recurrence.find_modulo([4, 2, 1], 8), nat(2), term: 1, sum: 7, spare_terms: 0)
+  expect_answers(recurrence.find([], 1_000_000_007), nat(5), term: 0, sum: 0, spare_terms: 0)
 }

@@ -1,3 +1,4 @@
+// Taking a rule down to a divisor of its modulus.
 import big { Nat }
 import random
 import recurrence { ModulusTooSmall, NotADivisor, Rule, find_modulo, find_modulo_unsigned }
@@ -82,6 +83,16 @@ test "a power of 2 has a last digit, and is even" {
   expect "{last_digit}" == "a(n) = 2 a(n-1) mod 10 for n >= 1, confirmed by 3 spare terms"
   expect last_digit.term(nat(10).pow(100)) == :confirmed(2, 3)
   expect "{last_digit.modulo(2)}" == "a(n) = 0 mod 2 for n >= 0, confirmed by 5 spare terms"
+}
+
+test "both ways follow a rule that's taken down, as far as order 0" {
+  (rule, index) = (find_modulo([2, 4, 8, 16, 32], 1000), nat(10).pow(100))
+  expect_answers(rule, index, term: 752, sum: 502, spare_terms: 3)
+  expect_answers(rule.modulo(10), index, term: 2, sum: 2, spare_terms: 3)
+
+  parity = rule.modulo(10).modulo(2)
+  expect parity.order() == 0
+  expect_answers(parity, index, term: 0, sum: 0, spare_terms: 5)
 }
 
 test "a guess that's taken down is found afresh, and may be confirmed" {

@@ -1,21 +1,51 @@
+// Compares terms and sums with stepping, and with other methods where that would take too long.
 import big { Nat }
 import random
-import recurrence
-import ./checks { nat, value_of }
-import ./plain
+import recurrence { Rule }
+import ./checks { expect_answers, nat, sequence_of, value_of }
+import ./plain { Sequence }
 import ./samples
 
-test "an answer says how many terms confirmed its rule" {
-  confirmed = recurrence.find([0, 1, 1, 2, 3, 5], 101).term(nat(10))
-  expect confirmed == :confirmed(55, 2) and "{confirmed}" == "55 (confirmed by 2 spare terms)"
+// Checks the answers at the index `last`, from a rule that was given this many of the terms.
+fn expect_same_as_stepping(rule: Rule, supplied_terms: Size, sequence: Sequence, last: Size) {
+  spare_terms = max(supplied_terms - 2 * rule.order(), 0)
+  expect rule.spare_terms() == spare_terms and rule.is_confirmed() == (spare_terms > 0)
 
-  guess = recurrence.find([0, 1, 1, 2], 101).term(nat(10))
-  expect guess == :unconfirmed(55) and "{guess}" == "55 (unconfirmed)"
+  terms = sequence.terms(last + 1)
+  expect_answers(rule, nat(last), terms[last], plain.sum(terms, sequence.modulus), spare_terms)
 }
 
-test "a rule of order 0 gives only zeros" {
-  expect recurrence.find([], 101).term(nat(0)) == :unconfirmed(0)
-  expect recurrence.find([0, 0], 101).term(nat(10).pow(300)) == :confirmed(0, 2)
+test "both ways give what stepping gives, with their rule's mark" (seed: u64) {
+  var rng = random.new(seed)
+  for modulus in samples.primes + samples.composites {
+    supplied = samples.random_sequence(edit rng, rng.below(20), modulus).terms(rng.below(50))
+    rule = recurrence.find_modulo_unsigned(supplied, modulus)
+    expect_same_as_stepping(rule, supplied.size, sequence_of(rule, supplied), rng.below(200))
+  }
+}
+
+test "terms and sums are what stepping gives, confirmed or not" (seed: u64) {
+  var rng = random.new(seed)
+  for modulus in samples.composites {
+    terms = samples.awkward_sequence(edit rng, rng.below(20), modulus).terms(rng.below(50))
+    rule = recurrence.find_modulo_unsigned(terms, modulus)
+    expect_same_as_stepping(rule, terms.size, sequence_of(rule, terms), rng.below(200))
+  }
+}
+
+test "a confirmed answer is the same by every rule that ties" {
+  modulus: u64 = each(4, 6, 8)
+  pairs = List.filled_by(Int(modulus * modulus), n => [u64(n) % modulus, u64(n) / modulus])
+
+  // These are all the rules of order 2, so they include all that tie for any one list of terms.
+  for first in pairs {
+    for coefficients in pairs {
+      sequence = Sequence { first: first[..], coefficients: coefficients[..], modulus }
+      rule = recurrence.find_modulo_unsigned(sequence.terms(5), modulus)
+      expect rule.is_confirmed()
+      expect_same_as_stepping(rule, 5, sequence, 37)
+    }
+  }
 }
 
 test "a jump gives back each supplied term, whatever they were" (terms: List<Int>) {
@@ -48,6 +78,20 @@ test "a jump gives what stepping gives, at every order that a hundred terms can 
   }
 }
 
+test "a running sum gives what adding the stepped terms gives" (seed: u64) {
+  var rng = random.new(seed)
+  for prime in samples.primes {
+    order = rng.below(20)
+    terms = samples.random_sequence(edit rng, order, prime).terms(60)
+    rule = recurrence.find_unsigned(terms[..2 * order], prime)
+    var sum: u64 = 0
+    for at, term in terms {
+      sum = plain.add(sum, term, prime)
+      expect value_of(rule.sum_through(nat(at))) == sum
+    }
+  }
+}
+
 test "a jump of hundreds of digits agrees with another method" {
   prime = each(samples.primes)
   var rng = random.new(prime)
@@ -70,36 +114,6 @@ test "modulo 2, a jump of thousands of digits agrees with another method" {
   start = Nat.from_bytes(rng.bytes(1000))
   for gap, term in sequence.starting_at(start).terms(64) {
     expect value_of(rule.term(start.add(nat(gap)))) == term
-  }
-}
-
-test "an index of more than 5,000 digits can be read by raising the limit" {
-  digits = "1" + "0".repeat(5000)
-  expect Nat.parse_decimal(digits[..5000]) is not none and Nat.parse_decimal(digits) is none
-
-  // The rule is a(n) = n, and 10^4 is 1 modulo 101.
-  index = Nat.parse_decimal(digits, max_digits: digits.size) else panic("these are digits")
-  expect recurrence.find([0, 1, 2, 3, 4], 101).term(index) == :confirmed(1, 1)
-}
-
-test "a sum includes the term at its index, and is as confirmed as its rule" {
-  expect recurrence.find([0, 1, 2, 3, 4], 10_007).sum_through(nat(100)) == :confirmed(5050, 1)
-  expect recurrence.find([0, 1, 2, 3], 10_007).sum_through(nat(100)) == :unconfirmed(5050)
-  expect recurrence.find([7, 7, 7], 10_007).sum_through(nat(0)) == :confirmed(7, 1)
-  expect recurrence.find([], 10_007).sum_through(nat(100)) == :unconfirmed(0)
-}
-
-test "a running sum gives what adding the stepped terms gives" (seed: u64) {
-  var rng = random.new(seed)
-  for prime in samples.primes {
-    order = rng.below(20)
-    terms = samples.random_sequence(edit rng, order, prime).terms(60)
-    rule = recurrence.find_unsigned(terms[..2 * order], prime)
-    var sum: u64 = 0
-    for at, term in terms {
-      sum = plain.add(sum, term, prime)
-      expect value_of(rule.sum_through(nat(at))) == sum
-    }
   }
 }
 

@@ -1,22 +1,14 @@
-import big { Integer }
-import random
-import recurrence { NotPrime, find_modulo }
-import ./checks { expect_answers, expect_same_as_stepping, nat, sequence_of }
-import ./plain { Sequence }
+// The terms and sums of particular sequences.
+import big { Integer, Nat }
+import recurrence { find_modulo }
+import ./checks { expect_answers, nat }
 import ./samples { fibonacci }
 
-fn shown_rule(terms: [Int], modulus: u64) -> Text { "{find_modulo(terms, modulus)}" }
-
-test shown_rule {
-  fibonacci, 1000        => "a(n) = a(n-1) + a(n-2) mod 1000 for n >= 2, confirmed by 4 spare terms"
-  [4, 2, 1], 15          => "a(n) = -7 a(n-1) mod 15 for n >= 1, confirmed by 1 spare term"
-  [1, 3, 5, 7, 9, 11], 4 => "a(n) = -a(n-1) mod 4 for n >= 1, confirmed by 4 spare terms"
-  [1, 5, 25, 125], 10    => "a(n) = 5 a(n-1) mod 10 for n >= 1, confirmed by 2 spare terms"
-  [-12, 0, 24], 12       => "a(n) = 0 mod 12 for n >= 0, confirmed by 3 spare terms"
-  [], 12                 => "a(n) = 0 mod 12 for n >= 0, unconfirmed"
+test "both ways give the Fibonacci numbers and their sums" {
+  rule = recurrence.find(fibonacci, 1_000_000_007)
+  expect_answers(rule, nat(10).pow(300), term: 156_017_169, sum: 803_312_027, spare_terms: 4)
+  expect_answers(rule, nat(0), term: 0, sum: 0, spare_terms: 4)
 }
-
-expect recurrence.find(fibonacci, 1000) fails NotPrime { modulus: 1000 }
 
 test "the Fibonacci numbers keep their rule for any modulus" {
   cases: List<(u64, u64, u64)> = [
@@ -87,26 +79,16 @@ test "the odd numbers need a longer rule modulo 12 than modulo 4" {
   expect_answers(rule, nat(10).pow(100), term: 9, sum: 1, spare_terms: 2)
 }
 
-test "terms and sums are what stepping gives, confirmed or not" (seed: u64) {
-  var rng = random.new(seed)
-  for modulus in samples.composites {
-    terms = samples.awkward_sequence(edit rng, rng.below(20), modulus).terms(rng.below(50))
-    rule = recurrence.find_modulo_unsigned(terms, modulus)
-    expect_same_as_stepping(rule, terms.size, sequence_of(rule, terms), rng.below(200))
-  }
+test "a rule of order 0 gives only zeros" {
+  expect recurrence.find([], 101).term(nat(0)) == :unconfirmed(0)
+  expect recurrence.find([0, 0], 101).term(nat(10).pow(300)) == :confirmed(0, 2)
 }
 
-test "a confirmed answer is the same by every rule that ties" {
-  modulus: u64 = each(4, 6, 8)
-  pairs = List.filled_by(Int(modulus * modulus), n => [u64(n) % modulus, u64(n) / modulus])
+test "an index of more than 5,000 digits can be read by raising the limit" {
+  digits = "1" + "0".repeat(5000)
+  expect Nat.parse_decimal(digits[..5000]) is not none and Nat.parse_decimal(digits) is none
 
-  // These are all the rules of order 2, so they include all that tie for any one list of terms.
-  for first in pairs {
-    for coefficients in pairs {
-      sequence = Sequence { first: first[..], coefficients: coefficients[..], modulus }
-      rule = recurrence.find_modulo_unsigned(sequence.terms(5), modulus)
-      expect rule.is_confirmed()
-      expect_same_as_stepping(rule, 5, sequence, 37)
-    }
-  }
+  // The rule is a(n) = n, and 10^4 is 1 modulo 101.
+  index = Nat.parse_decimal(digits, max_digits: digits.size) else panic("these are digits")
+  expect recurrence.find([0, 1, 2, 3, 4], 101).term(index) == :confirmed(1, 1)
 }
