@@ -79,6 +79,69 @@ test "the odd numbers need a longer rule modulo 12 than modulo 4" {
   expect_answers(rule, nat(10).pow(100), term: 9, sum: 1, spare_terms: 2)
 }
 
+test "a first term that's outside the pattern still counts in a sum" {
+  rule = recurrence.find([7, 1, 2, 4, 8], 101)
+  expect_answers(rule, nat(0), term: 7, sum: 7, spare_terms: 1)
+  expect_answers(rule, nat(10).pow(100), term: 51, sum: 7, spare_terms: 1)
+}
+
+test "terms that die out leave their sum" {
+  rule = find_modulo([1, 6, 36, 216, 1296, 7776, 46_656], 16)
+  expect rule.order() == 1
+  expect_answers(rule, nat(3), term: 8, sum: 3, spare_terms: 5)
+  expect_answers(rule, nat(10).pow(100), term: 0, sum: 3, spare_terms: 5)
+}
+
+test "the largest and smallest Ints are one residue modulo 2^64 - 1, and two modulo 2^64 - 59" {
+  terms = List.filled_by(6, at => if at % 2 == 0 { Int.max_value() } else { Int.min_value() })
+  index = nat(10).pow(100).add(nat(1))
+
+  same = find_modulo(terms, u64.max_value())
+  expect same.order() == 1
+  expect_answers(same, index, 9_223_372_036_854_775_807, 14_691_579_614_546_618_529, spare_terms: 4)
+
+  two = recurrence.find(terms, u64.max_value() - 58)
+  expect two.order() == 2
+  expect_answers(two, index, 9_223_372_036_854_775_749, 12_392_381_713_748_635_071, spare_terms: 2)
+}
+
+test "the cubes need order 4 modulo 1000, and still do modulo 8" {
+  cubes = find_modulo(List.filled_by(10, n => n.pow(3)), 1000)
+  (lower, index) = (cubes.modulo(8), nat(10).pow(100).add(nat(7)))
+  expect cubes.order() == 4 and lower.order() == 4
+  expect_answers(cubes, index, term: 343, sum: 784, spare_terms: 2)
+  expect_answers(lower, index, term: 7, sum: 0, spare_terms: 2)
+}
+
+test "the tribonacci numbers are right on each side of the index 2^64" {
+  rule = recurrence.find([0, 0, 1, 1, 2, 4, 7, 13, 24, 44], u64.max_value() - 58)
+  (below, at) = (Nat.from_u64(u64.max_value()), nat(1).shl(64))
+  expect rule.order() == 3
+  expect_answers(
+    rule,
+    below,
+    10_550_993_304_378_008_234,
+    15_422_184_087_737_154_292,
+    spare_terms: 4,
+  )
+  expect_answers(rule, at, 6_736_309_301_962_588_883, 3_711_749_315_990_191_618, spare_terms: 4)
+}
+
+test "a lagged sequence is right at the last short order and the first long one" {
+  cases: List<(Size, u64, u64, u64)> = [
+    (79, 1_000_000_007, 126_188_164, 58_644_527),
+    (80, 1_000_000_007, 285_195_414, 594_643_428),
+    (79, u64(10).pow(18), 710_362_497_280_987_722, 91_169_029_605_940_111),
+    (80, u64(10).pow(18), 689_253_914_632_039_942, 612_304_482_258_858_510),
+  ]
+
+  for (order, modulus, term, sum) in cases {
+    rule = recurrence.find_modulo_unsigned(samples.lagged_terms(order, modulus), modulus)
+    expect rule.order() == order
+    expect_answers(rule, nat(10).pow(100), term, sum, spare_terms: 100)
+  }
+}
+
 test "a rule of order 0 gives only zeros" {
   expect recurrence.find([], 101).term(nat(0)) == :unconfirmed(0)
   expect recurrence.find([0, 0], 101).term(nat(10).pow(300)) == :confirmed(0, 2)

@@ -3,9 +3,9 @@
 import big { Nat }
 import random
 import recurrence { Answer, find_modulo_unsigned }
+import ./samples
 
-// The sequence starts with `order` ones, and goes on by a(n) = a(n-1) + a(n-order). The term and
-// the sum are at index 10^999.
+// The term and the sum of `samples.lagged_terms` at index 10^999.
 data Lagged { order: Size, modulus: u64, term: u64, sum: u64 }
 
 const known: List<Lagged> = [
@@ -34,12 +34,8 @@ const moduli: List<u64> = [
 ]
 
 fn Lagged.is_right_both_ways(self) -> Bool {
-  var terms = List.filled(@order, u64(1))
-  for n in @order..2 * @order + 100 {
-    terms.push(u64((i128(terms[n - 1]) + terms[n - @order]) % @modulus))
-  }
-
-  (rule, index) = (find_modulo_unsigned(terms, @modulus), Nat.from_u64(10).pow(999))
+  rule = find_modulo_unsigned(samples.lagged_terms(@order, @modulus), @modulus)
+  index = Nat.from_u64(10).pow(999)
   (term, sum) = (Answer.confirmed(@term, 100), Answer.confirmed(@sum, 100))
   rule.order() == @order
     and rule.term(index) == term

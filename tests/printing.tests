@@ -1,6 +1,7 @@
 // How rules, answers and refusals are shown.
 import recurrence { ModulusTooSmall, NotPrime, find_modulo }
 import ./checks { nat }
+import ./plain { Sequence }
 import ./samples { fibonacci }
 
 fn shown_rule_modulo_101(terms: [Int]) -> Text { "{recurrence.find(terms, 101)}" }
@@ -11,6 +12,7 @@ test shown_rule_modulo_101 {
   [0, 0, 0, 1]    => "a(n) = a(n-4) mod 101 for n >= 4, unconfirmed"
   [0, 1, 1, 2]    => "a(n) = a(n-1) + a(n-2) mod 101 for n >= 2, unconfirmed"
   [0, 1, 1, 2, 3] => "a(n) = a(n-1) + a(n-2) mod 101 for n >= 2, confirmed by 1 spare term"
+  [7, 1, 2, 4, 8] => "a(n) = 2 a(n-1) mod 101 for n >= 2, confirmed by 1 spare term"
 }
 
 fn shown_rule(terms: [Int], modulus: u64) -> Text { "{find_modulo(terms, modulus)}" }
@@ -30,6 +32,15 @@ test "an answer says how many terms confirmed its rule" {
 
   guess = recurrence.find([0, 1, 1, 2], 101).term(nat(10))
   expect guess == :unconfirmed(55) and "{guess}" == "55 (unconfirmed)"
+}
+
+test "a count of spare terms has commas, and a modulus or a value has none" {
+  terms = Sequence { first: [0, 1], coefficients: [1, 1], modulus: 1_000_000_007 }.terms(1230)
+  (rule, index) = (recurrence.find_unsigned(terms, 1_000_000_007), nat(10).pow(300))
+  expect "{rule}"
+    == "a(n) = a(n-1) + a(n-2) mod 1000000007 for n >= 2, confirmed by 1,226 spare terms"
+  expect "{rule.term(index)}" == "156017169 (confirmed by 1,226 spare terms)"
+  expect "{rule.term_without_floats(index)}" == "156017169 (confirmed by 1,226 spare terms)"
 }
 
 expect "{NotPrime { modulus: 10 }}" == "the modulus 10 isn't prime"

@@ -98,3 +98,9 @@ pub fn long_awkward_terms(edit rng: random.Rng, modulus: u64) -> List<u64> {
 
   sequence.terms(4100)
 }
+
+// Returns `order` ones, and then goes on by a(n) = a(n-1) + a(n-order) until 100 terms are spare.
+pub fn lagged_terms(order: Size, modulus: u64) -> List<u64> {
+  coefficients = List.filled_by(order, back => u64(back == 0) + u64(back == order - 1))
+  Sequence { first: List.filled(order, u64(1)), coefficients, modulus }.terms(2 * order + 100)
+}
