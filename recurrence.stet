@@ -265,11 +265,7 @@ pub fn Rule.term(self, index: Nat) -> Answer {
     result.value() == @stepped_through(index)[index.value()]
   }
 
-  proof if @is_confirmed() {
-    ties.settled_rules_agree(@series, @supplied.terms, index.value() + 1)
-  }
-
-  proof rules.stepping_expands_series(@series, @supplied.terms, index.value())
+  proof @series_give_what_stepping_gives(index)
   @answer(jump.term(@series, index))
 }
 
@@ -285,18 +281,13 @@ pub fn Rule.sum_through(self, index: Nat) -> Answer {
     result.value() == congruence.residue(@stepped_through(index).sum(), @modulus())
   }
 
-  sums = @series.running_sums()
-  proof if @is_confirmed() {
-    ties.settled_rules_agree(@series, @supplied.terms, index.value() + 1)
-  }
-
-  proof rules.stepping_expands_series(@series, @supplied.terms, index.value())
-  proof running_sums.terms_are_sums(sums, @series, @stepped_through(index))
-  @answer(jump.term(sums, index))
+  proof @series_give_what_stepping_gives(index)
+  @answer(jump.term(@series.running_sums(), index))
 }
 
-// Returns the same answer as `term`, by a jump that's proved for every rule and index. It's slower
-// on a processor that has AVX2, and faster on one that doesn't.
+// Returns the same answer as `term`, by a jump that's proved for every rule and index. It's usually
+// the slower of the two. But on an x86 processor without AVX2, where `term`'s floats are emulated,
+// it's at least about five times as fast from order 50 to 2,000, for any modulus but 2.
 pub fn Rule.term_without_floats(self, index: Nat) -> Answer {
   claim result.value() == @stepped_through(index)[index.value()]
   claim result.reports(@spare_terms())
@@ -304,11 +295,7 @@ pub fn Rule.term_without_floats(self, index: Nat) -> Answer {
   claim never panics
   claim terminates
 
-  proof if @is_confirmed() {
-    ties.settled_rules_agree(@series, @supplied.terms, index.value() + 1)
-  }
-
-  proof rules.stepping_expands_series(@series, @supplied.terms, index.value())
+  proof @series_give_what_stepping_gives(index)
   @answer(jump.term_without_floats(@series, index))
 }
 
@@ -320,14 +307,20 @@ pub fn Rule.sum_through_without_floats(self, index: Nat) -> Answer {
   claim never panics
   claim terminates
 
-  sums = @series.running_sums()
-  proof if @is_confirmed() {
-    ties.settled_rules_agree(@series, @supplied.terms, index.value() + 1)
-  }
+  proof @series_give_what_stepping_gives(index)
+  @answer(jump.term_without_floats(@series.running_sums(), index))
+}
 
-  proof rules.stepping_expands_series(@series, @supplied.terms, index.value())
-  proof running_sums.terms_are_sums(sums, @series, @stepped_through(index))
-  @answer(jump.term_without_floats(sums, index))
+// What all four jumps rest on. Each of them then only has to find a term of the right series.
+proof fn Rule.series_give_what_stepping_gives(self, index: Nat) {
+  spec (last, terms) = (index.value(), @stepped_through(index))
+  claim @series.term(last) == terms[last]
+  claim @series.running_sums().term(last) == congruence.residue(terms.sum(), @modulus())
+  claim if @is_confirmed() { @ties_agree_through(index) }
+
+  rules.stepping_expands_series(@series, @supplied.terms, last)
+  running_sums.terms_are_sums(@series.running_sums(), @series, terms)
+  if @is_confirmed() { ties.settled_rules_agree(@series, @supplied.terms, last + 1) }
 }
 
 fn Rule.answer(self, value: u64) -> Answer {
