@@ -71,16 +71,10 @@ pub fn find(terms: [Int], prime: u64) -> Rule fails NotPrime {
   claim terminates
   claim if succeeds { result.is_shortest_for(terms) }
   claim if succeeds {
-    result.prime() == prime and result.counts_spare_terms_of(terms)
+    result.modulus() == prime and result.counts_spare_terms_of(terms)
   }
 
-  modulus = checked_prime(prime)
-  rule_for(
-    terms.map(term => u64(i128(term).floor_mod(modulus))),
-    modulus,
-    is_prime: true,
-    supplied: proof_only(Supplied { terms }),
-  )
+  rule_for_ints(terms, checked_prime(prime))
 }
 
 // Like `find`, for terms that may be 2^63 or more.
@@ -91,16 +85,10 @@ pub fn find_unsigned(terms: [u64], prime: u64) -> Rule fails NotPrime {
   claim terminates
   claim if succeeds { result.is_shortest_for(terms) }
   claim if succeeds {
-    result.prime() == prime and result.counts_spare_terms_of(terms)
+    result.modulus() == prime and result.counts_spare_terms_of(terms)
   }
 
-  modulus = checked_prime(prime)
-  rule_for(
-    terms.map(term => term % modulus),
-    modulus,
-    is_prime: true,
-    supplied: proof_only(Supplied { terms }),
-  )
+  rule_for_unsigned(terms, checked_prime(prime))
 }
 
 // Like `find`, for exact terms of any size.
@@ -112,16 +100,10 @@ pub fn find_big(terms: [Integer], prime: u64) -> Rule fails NotPrime {
   claim terminates
   claim if succeeds { result.is_shortest_for(values) }
   claim if succeeds {
-    result.prime() == prime and result.counts_spare_terms_of(values)
+    result.modulus() == prime and result.counts_spare_terms_of(values)
   }
 
-  modulus = checked_prime(prime)
-  rule_for(
-    terms.map(term => modular.reduce_big(term, modulus)),
-    modulus,
-    is_prime: true,
-    supplied: proof_only(Supplied { terms: values }),
-  )
+  rule_for_big(terms, checked_prime(prime))
 }
 
 // Like `find`, for any modulus from 2 on, such as 1000 for the last three digits. Several rules may
@@ -139,9 +121,7 @@ pub fn find_modulo(terms: [Int], modulus: u64) -> Rule fails ModulusTooSmall {
     result.modulus() == modulus and result.counts_spare_terms_of(terms)
   }
 
-  checked = checked_modulus(modulus)
-  residues = terms.map(term => u64(i128(term).floor_mod(checked)))
-  rule_for(residues, checked, primes.is_prime(modulus), proof_only(Supplied { terms }))
+  rule_for_ints(terms, checked_modulus(modulus))
 }
 
 // Like `find_modulo`, for terms that may be 2^63 or more.
@@ -158,9 +138,7 @@ pub fn find_modulo_unsigned(terms: [u64], modulus: u64) -> Rule fails ModulusToo
     result.modulus() == modulus and result.counts_spare_terms_of(terms)
   }
 
-  checked = checked_modulus(modulus)
-  residues = terms.map(term => term % checked)
-  rule_for(residues, checked, primes.is_prime(modulus), proof_only(Supplied { terms }))
+  rule_for_unsigned(terms, checked_modulus(modulus))
 }
 
 // Like `find_modulo`, for exact terms of any size.
@@ -178,34 +156,45 @@ pub fn find_modulo_big(terms: [Integer], modulus: u64) -> Rule fails ModulusTooS
     result.modulus() == modulus and result.counts_spare_terms_of(values)
   }
 
-  checked = checked_modulus(modulus)
-  residues = terms.map(term => modular.reduce_big(term, checked))
-  rule_for(residues, checked, primes.is_prime(modulus), proof_only(Supplied { terms: values }))
+  rule_for_big(terms, checked_modulus(modulus))
 }
 
-fn checked_prime(modulus: u64) -> Modulus {
+// The test for primes can take longer than finding a short rule, so a call only runs it once.
+data CheckedModulus { value: Modulus, is_prime: Bool }
+
+fn checked_prime(modulus: u64) -> CheckedModulus {
   if not primes.is_prime(modulus) { fail NotPrime { modulus } }
-  modulus
+  CheckedModulus { value: modulus, is_prime: true }
 }
 
-fn checked_modulus(modulus: u64) -> Modulus {
+fn checked_modulus(modulus: u64) -> CheckedModulus {
   if modulus < 2 { fail ModulusTooSmall { modulus } }
-  modulus
+  CheckedModulus { value: modulus, is_prime: primes.is_prime(modulus) }
 }
 
-fn rule_for(
-  residues: [u64],
-  modulus: Modulus,
-  is_prime: Bool,
-  supplied: ProofOnly<Supplied>,
-) -> Rule {
-  proved require rules.are_residues_of(residues, supplied.terms, modulus)
+fn rule_for_ints(terms: [Int], modulus: CheckedModulus) -> Rule {
+  residues = terms.map(term => u64(i128(term).floor_mod(modulus.value)))
+  rule_for(residues, modulus, proof_only(Supplied { terms }))
+}
+
+fn rule_for_unsigned(terms: [u64], modulus: CheckedModulus) -> Rule {
+  residues = terms.map(term => term % modulus.value)
+  rule_for(residues, modulus, proof_only(Supplied { terms }))
+}
+
+fn rule_for_big(terms: [Integer], modulus: CheckedModulus) -> Rule {
+  residues = terms.map(term => modular.reduce_big(term, modulus.value))
+  rule_for(residues, modulus, proof_only(Supplied { terms: terms.map(term => term.value()) }))
+}
+
+fn rule_for(residues: [u64], modulus: CheckedModulus, supplied: ProofOnly<Supplied>) -> Rule {
+  proved require rules.are_residues_of(residues, supplied.terms, modulus.value)
   claim result.is_shortest_for(supplied.terms), result.counts_spare_terms_of(supplied.terms)
 
-  series = if is_prime {
-    berlekamp_massey.shortest_series(residues, modulus)
+  series = if modulus.is_prime {
+    berlekamp_massey.shortest_series(residues, modulus.value)
   } else {
-    reeds_sloane.shortest_series(residues, modulus)
+    reeds_sloane.shortest_series(residues, modulus.value)
   }
 
   proof rules.shortest_series_has_shortest_rule(series, supplied.terms, residues)
@@ -233,15 +222,15 @@ pub fn Rule.modulo(self, divisor: u64) -> Rule fails ModulusTooSmall | NotADivis
     result.is_confirmed() and every index: Nat { result.gives_remainders_of(self, index) }
   }
 
+  if divisor == @modulus() { return self }
+  if divisor > 0 and @modulus() % divisor != 0 { fail NotADivisor { divisor, modulus: @modulus() } }
   checked = checked_modulus(divisor)
-  if @modulus() % checked != 0 { fail NotADivisor { divisor, modulus: @modulus() } }
-  if checked == @modulus() { return self }
 
   // Reducing the coefficients would give a rule that fits, but not always the shortest. So this
   // starts again from the supplied terms, which the series reproduces.
-  residues = @series.first_terms(@supplied_terms).map(term => term % checked)
+  residues = @series.first_terms(@supplied_terms).map(term => term % divisor)
   proof divisors.first_terms_give_residues(@series, @supplied.terms, divisor)
-  lower = rule_for(residues, checked, primes.is_prime(divisor), @supplied)
+  lower = rule_for(residues, checked, @supplied)
   proof divisors.rule_fits_modulo_divisor(@coefficients(), @supplied.terms, @modulus(), divisor)
   prove lower.order() <= @order()
   prove every index: Nat {
@@ -330,7 +319,11 @@ fn Rule.answer(self, value: u64) -> Answer {
 pub fn Rule.modulus(self) -> u64 { @series.modulus }
 
 // Another name for `modulus`, which suits a rule that was found modulo a prime.
-pub fn Rule.prime(self) -> u64 { @modulus() }
+pub fn Rule.prime(self) -> u64 {
+  claim result == @modulus()
+
+  @modulus()
+}
 
 // How many earlier terms each term is made from. The rule holds from this index on.
 pub fn Rule.order(self) -> Size { @series.order() }
