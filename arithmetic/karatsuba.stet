@@ -6,8 +6,8 @@
 // The lists here are filled by loops, since `List.filled_by` is measurably slower.
 import ../proofs/splitting
 import ./congruence { residue }
-import ./modular { Modulus }
-import ./polynomials { difference, low_half, product_coefficient }
+import ./modular { Modulus, add, low_half, subtract }
+import ./polynomials { product_coefficient }
 import ./products { coefficient, is_reduced, partial_product, product_at }
 
 // Below this size, splitting costs more than it saves.
@@ -16,6 +16,12 @@ const least_split_size = 64
 // A depth that's fixed when the program is built can be proved not to run out of stack. This one is
 // enough for a rule of order 125,000, and a longer rule just has longer pieces.
 const most_splits = 10
+
+// A product of two small residues has twice their bits, and the rest of the word is room to add
+// such products up. That's room for 64, which is enough for any piece that's too short to split.
+const small_residue_bits = 29
+const small_product_bits = 2 * small_residue_bits
+const most_small_products = 1 << (64 - small_product_bits)
 
 // A polynomial's even and odd powers, and the first less the second. The three products of two
 // polynomials' parts are held in the same way.
@@ -41,7 +47,7 @@ pub fn half_product(a: [u64], b: [u64], parity: Size, modulus: Modulus) -> List<
       half[i] == residue(product_at(a, b, 2 * i + parity), modulus)
     }
 
-    (x, y) = (at(from_even, k), at(from_odd, k + parity - 1))
+    (x, y) = (coefficient_or_zero(from_even, k), coefficient_or_zero(from_odd, k + parity - 1))
     proof {
       splitting.halves_add_up(a, a_even, a_odd, b, b_same, b_other, parity, k)
 
@@ -95,7 +101,9 @@ fn unsplit_product(a: [u64], b: [u64], modulus: Modulus) -> List<u64> {
   whole
 }
 
-fn sums_fit_one_word(count: Size, modulus: Modulus) -> Bool { count <= 64 and modulus <= 1 << 29 }
+fn sums_fit_one_word(count: Size, modulus: Modulus) -> Bool {
+  count <= most_small_products and modulus <= 1 << small_residue_bits
+}
 
 simd fn small_product(a: [u64], b: [u64], modulus: Modulus) -> List<u64> {
   proved require is_reduced(a, modulus), is_reduced(b, modulus), sums_fit_one_word(a.size, modulus)
@@ -109,9 +117,10 @@ simd fn small_product(a: [u64], b: [u64], modulus: Modulus) -> List<u64> {
 
     var sum: u64 = 0
     for i in start..end {
-      invariant sum <= (i - start) * ((1 << 58) - 1)
+      invariant sum <= (i - start) * ((1 << small_product_bits) - 1)
       invariant sum == partial_product(a, b, degree, i)
 
+      // The residues are small already, but `low_half` makes their product quicker.
       sum = sum +% low_half(a[i]) * low_half(b[degree - i])
     }
 
@@ -127,7 +136,10 @@ fn split(a: [u64], modulus: Modulus) -> Parts {
 
   (even, odd) = (every_other(a, 0), every_other(a, 1))
   var gap = List.filled(even.size, u64(0))
-  for k in 0..gap.size { gap[k] = subtract(even[k], at(odd, k), modulus) }
+  for k in 0..gap.size {
+    gap[k] = subtract(even[k], coefficient_or_zero(odd, k), modulus)
+  }
+
   Parts { even, odd, gap }
 }
 
@@ -139,9 +151,10 @@ fn Parts.join(self, size: Size, modulus: Modulus) -> List<u64> {
   for degree in 0..size {
     k = degree / 2
     whole[degree] = if degree % 2 == 0 {
-      add(at(@even, k), at(@odd, k - 1), modulus)
+      add(coefficient_or_zero(@even, k), coefficient_or_zero(@odd, k - 1), modulus)
     } else {
-      subtract(add(at(@even, k), at(@odd, k), modulus), at(@gap, k), modulus)
+      both = add(coefficient_or_zero(@even, k), coefficient_or_zero(@odd, k), modulus)
+      subtract(both, coefficient_or_zero(@gap, k), modulus)
     }
   }
 
@@ -158,24 +171,10 @@ fn every_other(a: [u64], parity: Size) -> List<u64> {
 }
 
 // A polynomial's coefficients are 0 beyond both of its ends.
-inline fn at(a: [u64], degree: Int) -> u64 {
+inline fn coefficient_or_zero(a: [u64], degree: Int) -> u64 {
   claim result == coefficient(a, degree)
 
   a.get(degree) else 0
-}
-
-inline fn add(a: u64, b: u64, modulus: Modulus) -> u64 {
-  proved require a < modulus, b < modulus
-  claim result == residue(a + b, modulus)
-
-  difference(a, difference(0, b, modulus), modulus)
-}
-
-inline fn subtract(a: u64, b: u64, modulus: Modulus) -> u64 {
-  proved require a < modulus, b < modulus
-  claim result == residue(a - b, modulus)
-
-  difference(a, b, modulus)
 }
 
 pub spec fn is_product(c: [Int], a: [Int], b: [Int], m: Int) -> Bool {

@@ -5,11 +5,21 @@ import ./congruence { congruent, residue }
 
 pub type Modulus = u64 where it >= 2
 
-pub fn subtract(a: u64, b: u64, modulus: Modulus) -> u64 {
-  require a < modulus, b < modulus
-  claim result == (a + modulus - b) % modulus
+// This and `subtract` have no branch, which would be mispredicted half of the time.
+pub inline fn add(a: u64, b: u64, modulus: Modulus) -> u64 {
+  proved require a < modulus, b < modulus
+  claim result == residue(a + b, modulus)
 
-  if a >= b { a - b } else { modulus - (b - a) }
+  // The sum itself may not fit in a word, so it isn't what's compared.
+  room = modulus - b
+  a -% room +% (modulus & (0 -% u64(a < room)))
+}
+
+pub inline fn subtract(a: u64, b: u64, modulus: Modulus) -> u64 {
+  proved require a < modulus, b < modulus
+  claim result == residue(a - b, modulus)
+
+  a -% b +% (modulus & (0 -% u64(a < b)))
 }
 
 pub fn negate(a: u64, modulus: Modulus) -> u64 {
@@ -24,6 +34,37 @@ pub fn multiply(a: u64, b: u64, modulus: Modulus) -> u64 {
 
   product = u128.mul_wide(a, b)
   ProductSum { low: product.low, high: product.high, carries: 0 }.reduce(modulus)
+}
+
+// Vector code also applies this to a factor that's small already. That shows the compiler that it
+// can multiply half words, which takes one quick instruction.
+pub inline fn low_half(word: u64) -> u64 { word & 0xffff_ffff }
+
+// This is `multiply` with no division, for a scale that's used many times. Shoup's method finds the
+// product's quotient, or one less, from the scale's ratio to the modulus.
+pub inline fn shoup_product(x: u64, scale: u64, ratio: u64, modulus: u64) -> u64 {
+  proved require x < modulus < 1 << 32, scale < modulus, ratio == scale * (1 << 32) / modulus
+  claim result == residue(scale * x, modulus)
+
+  quotient = (low_half(x) * ratio) >> 32
+  proof shoup_estimate(x, scale, ratio, quotient, modulus, 1 << 32)
+  product = low_half(x) * low_half(scale) -% quotient * low_half(modulus)
+  if product < modulus { product } else { product - modulus }
+}
+
+// The same for a whole word, where twice the modulus may not fit. So this takes the larger of the
+// two quotients, and the estimate's fraction tells whether the remainder then wrapped below 0.
+pub inline fn wide_shoup_product(x: u64, scale: u64, ratio: u64, modulus: u64) -> u64 {
+  proved require scale < modulus, ratio == scale * (1 << 64) / modulus
+  claim result == residue(scale * x, modulus)
+
+  (quotient, fraction) = (x.mul_high(ratio), x *% ratio)
+  spec product = scale * x - quotient * modulus
+  proof shoup_estimate(x, scale, ratio, quotient, modulus, 1 << 64)
+  proof congruence.differ_by_multiple(scale * x, product, quotient, modulus)
+  excess = x *% scale -% quotient *% modulus -% modulus
+  prove excess == product - modulus + if product < modulus { 1 << 64 } else { 0 }
+  excess +% if fraction < excess { modulus } else { 0 }
 }
 
 pub fn power(base: u64, exponent: u64, modulus: Modulus) -> u64 {
@@ -232,6 +273,18 @@ inline fn remainder(high: u64, low: u64, modulus: Modulus) -> u64 {
 proof fn leading_words_can_be_reduced(leading: Int, word: Int, modulus: Int) {
   require leading >= 0, word >= 0, modulus > 0
   claim (leading % modulus * (1 << 64) + word) % modulus == (leading * (1 << 64) + word) % modulus
+}
+
+proof fn shoup_estimate(x: Int, scale: Int, ratio: Int, quotient: Int, m: Int, unit: Int) {
+  require 0 <= x < unit, 0 <= scale < m < unit
+  require ratio == scale * unit / m, quotient == x * ratio / unit
+
+  spec (product, fraction) = (scale * x - quotient * m, x * ratio % unit)
+  claim 0 <= product < 2 * m
+  claim product - m < fraction < product - m + unit
+
+  prove product * unit == x * (scale * unit % m) + fraction * m
+  prove fraction * m <= product * unit < (fraction + unit) * m
 }
 
 proof fn squaring_keeps_power(product: Int, base: Int, exponent: Int, m: Int) {

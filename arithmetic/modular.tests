@@ -2,6 +2,13 @@ import big { Nat }
 
 const largest_prime: u64 = 18_446_744_073_709_551_557
 
+test add {
+  2, 3, 7 => 5
+  3, 4, 7 => 0
+  5, 0, 7 => 5
+  largest_prime - 1, largest_prime - 1, largest_prime => 18_446_744_073_709_551_555
+}
+
 test subtract {
   5, 3, 7                             => 2
   3, 5, 7                             => 5

@@ -1,9 +1,10 @@
-// The inner loops of finding a rule. A polynomial is a list of residues, with the constant first.
+// The inner loops on polynomials, for finding a rule and for the products in karatsuba.stet. A
+// polynomial is a list of residues, with the constant first.
 //
 // Modulo a number below 2^32, a product of residues fits in one word, and the loops are vectorized.
 import cpu/simd512
-import ./congruence { congruent, residue }
-import ./modular { Modulus, ProductSum }
+import ./congruence { residue }
+import ./modular { Modulus, ProductSum, low_half, shoup_product, subtract, wide_shoup_product }
 import ./products { is_reduced, partial_product, product_at }
 
 // Returns the coefficient of x^degree in the product of a and b.
@@ -75,7 +76,7 @@ pub fn subtract_multiple(edit a: [u64], b: [u64], scale: u64, modulus: Modulus) 
   ratio = scale.div_wide(0, modulus).0
   for i in 0..a.size {
     proof congruence.subtracting_residue(a[i], scale * b[i], modulus)
-    a[i] = difference(a[i], wide_shoup_product(b[i], scale, ratio, modulus), modulus)
+    a[i] = subtract(a[i], wide_shoup_product(b[i], scale, ratio, modulus), modulus)
   }
 }
 
@@ -88,53 +89,6 @@ simd fn subtract_narrow_multiple(edit a: [u64], b: [u64], scale: u64, modulus: M
   ratio = low_half((scale << 32) / modulus)
   for i in 0..a.size {
     proof congruence.subtracting_residue(a[i], scale * b[i], modulus)
-    a[i] = difference(a[i], shoup_product(b[i], scale, ratio, modulus), modulus)
+    a[i] = subtract(a[i], shoup_product(b[i], scale, ratio, modulus), modulus)
   }
-}
-
-// Shoup's method finds the product's quotient, or one less, from the ratio.
-inline fn shoup_product(x: u64, scale: u64, ratio: u64, modulus: u64) -> u64 {
-  proved require x < modulus < 1 << 32, scale < modulus, ratio == scale * (1 << 32) / modulus
-  claim result == residue(scale * x, modulus)
-
-  quotient = (low_half(x) * ratio) >> 32
-  proof shoup_estimate(x, scale, ratio, quotient, modulus, 1 << 32)
-  product = low_half(x) * low_half(scale) -% quotient * low_half(modulus)
-  if product < modulus { product } else { product - modulus }
-}
-
-// The same for a whole word, where twice the modulus may not fit. So this takes the larger of the
-// two quotients, and the estimate's fraction tells whether the remainder then wrapped below 0.
-inline fn wide_shoup_product(x: u64, scale: u64, ratio: u64, modulus: u64) -> u64 {
-  proved require scale < modulus, ratio == scale * (1 << 64) / modulus
-  claim result == residue(scale * x, modulus)
-
-  (quotient, fraction) = (x.mul_high(ratio), x *% ratio)
-  spec product = scale * x - quotient * modulus
-  proof shoup_estimate(x, scale, ratio, quotient, modulus, 1 << 64)
-  proof congruence.differ_by_multiple(scale * x, product, quotient, modulus)
-  excess = x *% scale -% quotient *% modulus -% modulus
-  prove excess == product - modulus + if product < modulus { 1 << 64 } else { 0 }
-  excess +% if fraction < excess { modulus } else { 0 }
-}
-
-pub inline fn low_half(word: u64) -> u64 { word & 0xffff_ffff }
-
-// This is `modular.subtract` without a branch, which would be mispredicted half of the time.
-pub inline fn difference(a: u64, b: u64, modulus: u64) -> u64 {
-  claim if a < modulus and b < modulus { result == (a + modulus - b) % modulus }
-
-  a -% b +% (modulus & (0 -% u64(a < b)))
-}
-
-proof fn shoup_estimate(x: Int, scale: Int, ratio: Int, quotient: Int, m: Int, unit: Int) {
-  require 0 <= x < unit, 0 <= scale < m < unit
-  require ratio == scale * unit / m, quotient == x * ratio / unit
-
-  spec (product, fraction) = (scale * x - quotient * m, x * ratio % unit)
-  claim 0 <= product < 2 * m
-  claim product - m < fraction < product - m + unit
-
-  prove product * unit == x * (scale * unit % m) + fraction * m
-  prove fraction * m <= product * unit < (fraction + unit) * m
 }

@@ -37,7 +37,7 @@ test "a multiple is subtracted as division would" (pairs: List<(u64, u64)>, fact
       var result = copy a
       subtract_multiple(edit result, b, scale, modulus)
       for i, left in result {
-        expect left == modular.subtract(a[i], modular.multiply(b[i], scale, modulus), modulus)
+        expect left == (i128(a[i]) - modular.multiply(b[i], scale, modulus)).floor_mod(modulus)
       }
     }
   }

@@ -48,7 +48,7 @@ fn corrected(
   next.grow_to(shift + outgrown.denominator.size, 0)
   for i, coefficient in outgrown.denominator {
     correction = modular.multiply(scale, coefficient, prime)
-    next[shift + i] = modular.subtract(next[shift + i], correction, prime)
+    next[shift + i] = u64((i128(next[shift + i]) - correction).floor_mod(prime))
   }
 
   next
