@@ -4,7 +4,8 @@
 // with a lane for each one's even products and a lane for its odd ones. A pair from one polynomial
 // is repeated across a row, and multiplied by a window of four pairs from the other. That wastes
 // fewer lanes at the polynomials' ends than eight results in a vector would. Every loop is
-// unrolled.
+// unrolled, so the sums that a shorter polynomial doesn't reach cost nothing.
+import arrays
 import ./vectors { Row, lanes }
 
 // The callers' sums are only known to be exact up to this many. A Fourier transform takes over
@@ -16,6 +17,16 @@ const exact_limit = 1 << 53
 
 // Whether the longest sum of products stays exact, if their factors are at most a and b.
 pub spec fn sums_fit(a: Int, b: Int) -> Bool { 2 * most_pairs * a * b <= exact_limit }
+
+const pairs_per_row = lanes / 2
+pub const most_rows = most_pairs / pairs_per_row
+
+// The fewest rows that hold this many pairs. It's a type, since an array's size can't be a call.
+pub type Rows<pairs> = [Row; (pairs + pairs_per_row - 1) / pairs_per_row]
+
+inline fn zero_rows<pairs>() -> Rows<pairs> { arrays.filled_by(_ => Row.of(0.0)) }
+
+pub inline fn row_count<pairs>() -> Size { zero_rows<pairs>().size }
 
 // A polynomial with a row of zeros at each end, so that a window can reach past its coefficients.
 pub type Padded { values: [F64; 2 * most_pairs + 2 * lanes] = [0.0; 2 * most_pairs + 2 * lanes] }
@@ -45,12 +56,12 @@ inline fn repeated_pair(values: [F64], at: Size) -> Row { Row.by(lane => values[
 
 // Returns the coefficients of P(x) Q(-x) that have this parity. P is in reverse order, as the
 // result is.
-pub inline fn numerator<pairs>(p: Padded, q: Padded, parity: Size) -> [Row; (pairs + 3) / 4] {
+pub inline fn numerator<pairs>(p: Padded, q: Padded, parity: Size) -> Rows<pairs> {
   require parity <= 1
 
-  rows = (pairs + 3) / 4
+  rows = row_count<pairs>()
   shifted = p.values[lanes - parity..]
-  var sums = [Row.of(0.0); (pairs + 3) / 4 * 2]
+  var sums = [Row.of(0.0); 2 * most_rows]
   for phase in 0..4 {
     for group in 0..rows {
       j = 4 * group + phase
@@ -63,7 +74,7 @@ pub inline fn numerator<pairs>(p: Padded, q: Padded, parity: Size) -> [Row; (pai
     }
   }
 
-  var result = [Row.of(0.0); (pairs + 3) / 4]
+  var result = zero_rows<pairs>()
   for row in 0..rows {
     (low, high) = (sums[2 * row], sums[2 * row + 1])
     result[rows - 1 - row] = low.alternate_reversed(high, 0) - low.alternate_reversed(high, 1)
@@ -75,9 +86,9 @@ pub inline fn numerator<pairs>(p: Padded, q: Padded, parity: Size) -> [Row; (pai
 // Returns the even coefficients of Q(x) Q(-x). Each product of two different coefficients occurs
 // twice, so only those whose first factor is the lower one are worked out. That's taken from `q`,
 // and the other from `part`, which may be Q itself or one of several parts that add up to it.
-pub inline fn denominator<pairs>(q: Padded, part: Padded) -> [Row; (pairs + 3) / 4] {
-  rows = (pairs + 3) / 4
-  var sums = [Row.of(0.0); (pairs + 3) / 4 * 2]
+pub inline fn denominator<pairs>(q: Padded, part: Padded) -> Rows<pairs> {
+  rows = row_count<pairs>()
+  var sums = [Row.of(0.0); 2 * most_rows]
   for phase in 0..4 {
     for group in 0..rows {
       j = 4 * group + phase
@@ -94,7 +105,7 @@ pub inline fn denominator<pairs>(q: Padded, part: Padded) -> [Row; (pairs + 3) /
   }
 
   // The odd coefficients of two pairs have a product that belongs one place higher.
-  var result = [Row.of(0.0); (pairs + 3) / 4], odd_below = Row.of(0.0)
+  var result = zero_rows<pairs>(), odd_below = Row.of(0.0)
   for row in 0..rows {
     (low, high) = (sums[2 * row], sums[2 * row + 1])
     odd = low.alternate(high, 1)

@@ -1,5 +1,7 @@
 import random
 
+expect [row_count<2>(), row_count<4>(), row_count<6>(), row_count<most_pairs>()] == [1, 1, 2, 10]
+
 // Returns a coefficient of A(x) B(-x).
 fn exact(a: [Int], b: [Int], degree: Size) -> Int {
   var sum = 0
@@ -22,7 +24,7 @@ fn padded(coefficients: [Int]) -> Padded {
 // The coefficients are just small enough for the sums to fit. Their signs make all of P(x) Q(-x)'s
 // products add up, and also those of Q(x) Q(-x) if Q has only even powers or only odd ones.
 fn expect_exact_sums<pairs>(even: Int, odd: Int, edit rng: random.Rng) {
-  (size, room) = (2 * pairs, (pairs + 3) / 4 * lanes)
+  (size, room) = (2 * pairs, row_count<pairs>() * lanes)
   largest = (exact_limit / size).isqrt()
   p = List.filled_by(size - 1, _ => largest - rng.below(1000))
   q = List.filled_by(

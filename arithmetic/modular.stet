@@ -36,6 +36,10 @@ pub fn multiply(a: u64, b: u64, modulus: Modulus) -> u64 {
   ProductSum { low: product.low, high: product.high, carries: 0 }.reduce(modulus)
 }
 
+// This leaves out 2^32, which narrow_jump.stet does take. Its residues would fit, but
+// `shoup_product` also multiplies by the modulus itself, whose low half would be 0.
+pub inline fn fits_half_word(modulus: u64) -> Bool { modulus < 1 << 32 }
+
 // Vector code also applies this to a factor that's small already. That shows the compiler that it
 // can multiply half words, which takes one quick instruction.
 pub inline fn low_half(word: u64) -> u64 { word & 0xffff_ffff }
@@ -43,7 +47,8 @@ pub inline fn low_half(word: u64) -> u64 { word & 0xffff_ffff }
 // This is `multiply` with no division, for a scale that's used many times. Shoup's method finds the
 // product's quotient, or one less, from the scale's ratio to the modulus.
 pub inline fn shoup_product(x: u64, scale: u64, ratio: u64, modulus: u64) -> u64 {
-  proved require x < modulus < 1 << 32, scale < modulus, ratio == scale * (1 << 32) / modulus
+  proved require fits_half_word(modulus), x < modulus, scale < modulus
+  proved require ratio == scale * (1 << 32) / modulus
   claim result == residue(scale * x, modulus)
 
   quotient = (low_half(x) * ratio) >> 32

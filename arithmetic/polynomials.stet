@@ -1,10 +1,13 @@
 // The inner loops on polynomials, for finding a rule and for the products in karatsuba.stet. A
 // polynomial is a list of residues, with the constant first.
 //
-// Modulo a number below 2^32, a product of residues fits in one word, and the loops are vectorized.
+// If the modulus fits in half a word, a product of residues fits in one, and the loops are
+// vectorized.
 import cpu/simd512
 import ./congruence { residue }
-import ./modular { Modulus, ProductSum, low_half, shoup_product, subtract, wide_shoup_product }
+import ./modular {
+  Modulus, ProductSum, fits_half_word, low_half, shoup_product, subtract, wide_shoup_product,
+}
 import ./products { is_reduced, partial_product, product_at }
 
 // Returns the coefficient of x^degree in the product of a and b.
@@ -18,7 +21,7 @@ pub simd fn product_coefficient(a: [u64], b: [u64], degree: Size, modulus: Modul
   proof products.zeros_add_nothing(a, b, degree, end, a.size)
 
   var sum = ProductSum()
-  if modulus < 1 << 32 and end < 1 << 32 {
+  if fits_half_word(modulus) and end < 1 << 32 {
     // The products' halves are summed apart, so neither sum can wrap.
     var low: u64 = 0, high: u64 = 0
     for i in start..end {
@@ -67,8 +70,8 @@ pub fn subtract_multiple(edit a: [u64], b: [u64], scale: u64, modulus: Modulus) 
   proved require is_reduced(a, modulus), is_reduced(b, modulus)
   claim every k in 0..b.size { a[k] == residue((old a)[k] - scale * b[k], modulus) }
 
-  if modulus < 1 << 32 {
-    subtract_narrow_multiple(edit a, b, scale, modulus)
+  if fits_half_word(modulus) {
+    subtract_half_word_multiple(edit a, b, scale, modulus)
     return
   }
 
@@ -80,8 +83,8 @@ pub fn subtract_multiple(edit a: [u64], b: [u64], scale: u64, modulus: Modulus) 
   }
 }
 
-simd fn subtract_narrow_multiple(edit a: [u64], b: [u64], scale: u64, modulus: Modulus) {
-  require a.size == b.size, scale < modulus < 1 << 32
+simd fn subtract_half_word_multiple(edit a: [u64], b: [u64], scale: u64, modulus: Modulus) {
+  require a.size == b.size, scale < modulus, fits_half_word(modulus)
   proved require is_reduced(a, modulus), is_reduced(b, modulus)
   claim every k in 0..b.size { a[k] == residue((old a)[k] - scale * b[k], modulus) }
 

@@ -17,7 +17,7 @@ pub fn term(series: Series, index: Nat) -> u64 {
   claim result < series.modulus
   claim if avoids_floats(series.order(), series.modulus) { result == series.term(index.value()) }
 
-  is_wide = series.modulus > 1 << 32
+  is_wide = series.modulus > narrow_jump.largest_modulus
   match series.order() {
     0 => 0
     _ if series.modulus == 2 => binary_jump.term(series, index)
@@ -25,12 +25,13 @@ pub fn term(series: Series, index: Nat) -> u64 {
     2 if is_wide => tiny_jump.term<2>(series, index)
     3 if is_wide => tiny_jump.term<3>(series, index)
     4 if is_wide => tiny_jump.term<4>(series, index)
-    order if order < 2 * most_pairs => short_term<most_pairs>(series, index)
+    order if order < 2 * most_pairs => short_term(series, index)
     else => long_jump.term(series, index)
   }
 }
 
 // The other jumps are only tested, since the prover can't tell when a product of floats is exact.
+// The numbers are written out here, so that the claims don't share a slip with the code above.
 pub spec fn avoids_floats(order: Int, modulus: Int) -> Bool {
   order == 0 or modulus == 2 or (order <= 4 and modulus > 1 << 32)
 }
@@ -50,18 +51,36 @@ pub fn term_without_floats(series: Series, index: Nat) -> u64 {
   }
 }
 
-// Picks the smallest of the unrolled jumps that has room for the rule. There's one for every second
-// number of pairs up to 28, and then for 32 and 40, whose code is large.
-fn short_term<pairs>(series: Series, index: Nat) -> u64 {
+// Picks the smallest of the unrolled jumps that has room for the rule's denominator. The last sizes
+// are further apart, since their code is large.
+fn short_term(series: Series, index: Nat) -> u64 {
   claim result < series.modulus
 
-  if pairs > 2 {
-    if series.order() < 2 * (pairs - max(2, pairs / 2 - 12)) {
-      return short_term<pairs - max(2, pairs / 2 - 12)>(series, index)
-    }
+  pairs_needed = series.order() / 2 + 1
+  match pairs_needed {
+    1..=2 => unrolled_term<2>(series, index)
+    3..=4 => unrolled_term<4>(series, index)
+    5..=6 => unrolled_term<6>(series, index)
+    7..=8 => unrolled_term<8>(series, index)
+    9..=10 => unrolled_term<10>(series, index)
+    11..=12 => unrolled_term<12>(series, index)
+    13..=14 => unrolled_term<14>(series, index)
+    15..=16 => unrolled_term<16>(series, index)
+    17..=18 => unrolled_term<18>(series, index)
+    19..=20 => unrolled_term<20>(series, index)
+    21..=22 => unrolled_term<22>(series, index)
+    23..=24 => unrolled_term<24>(series, index)
+    25..=26 => unrolled_term<26>(series, index)
+    27..=28 => unrolled_term<28>(series, index)
+    29..=32 => unrolled_term<32>(series, index)
+    else => unrolled_term<most_pairs>(series, index)
   }
+}
 
-  if series.modulus <= 1 << 32 {
+fn unrolled_term<pairs>(series: Series, index: Nat) -> u64 {
+  claim result < series.modulus
+
+  if series.modulus <= narrow_jump.largest_modulus {
     narrow_jump.term<pairs>(series, index)
   } else {
     wide_jump.term<pairs>(series, index)

@@ -7,13 +7,17 @@ import ../arithmetic/halving { Padded, most_pairs }
 import ../arithmetic/vectors { Row, lanes }
 import ./series { Series }
 
+// A little above this, a sum of products would outgrow its two floats. So wide_jump.stet takes
+// over.
+pub const largest_modulus = 1 << 32
+
 // Each of Q's residues is split at this.
 const base = 65_536
 
 type Denominator { whole: Padded, low: Padded, high: Padded }
 
 pub fn term<pairs>(series: Series, index: Nat) -> u64 {
-  require series.order() < 2 * pairs <= 2 * most_pairs, series.modulus <= 1 << 32
+  require series.order() < 2 * pairs <= 2 * most_pairs, series.modulus <= largest_modulus
 
   // Neither part's sums outgrow a float, as long as `reduce` keeps to its limit.
   spec largest = largest_residue(Int(series.modulus))
@@ -22,7 +26,7 @@ pub fn term<pairs>(series: Series, index: Nat) -> u64 {
 
   claim result < series.modulus
 
-  rows = (pairs + 3) / 4
+  rows = halving.row_count<pairs>()
   var p = Padded.zero()
   var q = [Denominator { whole: Padded.zero(), low: Padded.zero(), high: Padded.zero() }; 2]
   load(series, rows, edit p, edit q[0])
@@ -35,7 +39,7 @@ pub fn term<pairs>(series: Series, index: Nat) -> u64 {
 // Two denominators take turns, so that the next one is stored well before it's read. A load that
 // spans two recent stores would stall.
 simd fn halve_to_zero<pairs>(index: Nat, modulus: F64, edit p: Padded, edit q: [Denominator; 2]) {
-  rows = (pairs + 3) / 4
+  rows = halving.row_count<pairs>()
   for bit in 0..index.bit_length() {
     now = bit % 2
     bottom_high = halving.denominator<pairs>(q[now].whole, q[now].high)

@@ -7,6 +7,7 @@
 import big { Nat }
 import ../arithmetic/halving { Padded, most_pairs }
 import ../arithmetic/vectors { Base, Row, lanes }
+import ./narrow_jump
 import ./series { Series }
 
 const points = 5
@@ -25,14 +26,14 @@ type Fraction = [Values; 2]
 
 // This isn't `simd`, so that the vector code isn't inlined into a copy for each size.
 pub fn term<pairs>(series: Series, index: Nat) -> u64 {
-  require series.order() < 2 * pairs <= 2 * most_pairs, series.modulus > 1 << 32
+  require series.order() < 2 * pairs <= 2 * most_pairs, series.modulus > narrow_jump.largest_modulus
 
   // No sum outgrows a float, as long as `reduce` keeps to its limits.
   proved require halving.sums_fit(largest_value(series.modulus), largest_value(series.modulus))
 
   claim result < series.modulus
 
-  rows = (pairs + 3) / 4
+  rows = halving.row_count<pairs>()
   reducer = Reducer(series.modulus)
   var fraction = [[Padded.zero(); points]; 2], sums = [[Padded.zero(); points]; 2]
   reducer.load(series, rows, edit fraction)
@@ -121,7 +122,7 @@ fn Reducer.residue(self, values: Values, at: Size) -> u64 {
 }
 
 simd fn Reducer.reduce_rows(self, sums: Fraction, rows: Size, edit fraction: Fraction) {
-  require rows <= most_pairs / 4
+  require rows <= halving.most_rows
 
   for row in 0..rows - 1 by 2 {
     var digits = [[Row.of(0.0); 5]; 4]

@@ -26,7 +26,9 @@ fn Reducer.expect_in_bounds(self, values: Values, lane: Size) {
 test "a jump starts from digits that the bounds allow" (seed: u64) {
   var rng = random.new(seed)
   var fraction = [[Padded.zero(); points]; 2]
-  for modulus in (edge_primes + edge_composites).filter(modulus => modulus > 1 << 32) {
+  for modulus in (edge_primes + edge_composites).filter(
+    modulus => modulus > narrow_jump.largest_modulus
+  ) {
     reducer = Reducer(modulus)
     reducer.load(one_row_series(modulus, edit rng), 1, edit fraction)
     for values in fraction {
@@ -37,7 +39,9 @@ test "a jump starts from digits that the bounds allow" (seed: u64) {
 
 test "the largest sums are reduced exactly, to digits that the bounds allow" (seed: u64) {
   var rng = random.new(seed)
-  for modulus in (edge_primes + edge_composites).filter(modulus => modulus > 1 << 32) {
+  for modulus in (edge_primes + edge_composites).filter(
+    modulus => modulus > narrow_jump.largest_modulus
+  ) {
     reducer = Reducer(modulus)
     (a, b) = (reducer.largest_row(edit rng), reducer.largest_row(edit rng))
 
