@@ -23,7 +23,8 @@ pub proof fn cancel(factor: Int, x: Int, y: Int, prime: Int) {
   cancel(rest, x, y, prime)
 }
 
-// The prime divides every term of the expansion of (a + 1)^prime, apart from the first and last.
+// The prime divides every term of the binomial sum for (a + 1)^prime, apart from the first and
+// last.
 proof fn prime_power_changes_nothing(a: Int, prime: Int) {
   require is_prime(prime), a >= 0
   claim congruent(a.power(prime), a, prime)
@@ -32,7 +33,7 @@ proof fn prime_power_changes_nothing(a: Int, prime: Int) {
   prime_power_changes_nothing(a - 1, prime)
   binomial_theorem(a - 1, prime)
   inner_terms_vanish(a - 1, prime, prime)
-  add_congruences(expansion(a - 1, prime, prime), 1, (a - 1).power(prime), a - 1, prime)
+  add_congruences(binomial_sum(a - 1, prime, prime), 1, (a - 1).power(prime), a - 1, prime)
 }
 
 spec fn choose(n: Int, k: Int) -> Int {
@@ -43,36 +44,37 @@ spec fn choose(n: Int, k: Int) -> Int {
   if n == 0 { Int(k == 0) } else { choose(n - 1, k - 1) + choose(n - 1, k) }
 }
 
-// The first terms of the expansion of (1 + a)^n.
-spec fn expansion(a: Int, n: Int, count: Int) -> Int {
+// The sum of the first terms of (1 + a)^n, once it's multiplied out.
+spec fn binomial_sum(a: Int, n: Int, count: Int) -> Int {
   require n >= 0
 
   if count <= 0 {
     0
   } else {
-    expansion(a, n, count - 1) + choose(n, count - 1) * a.power(count - 1)
+    binomial_sum(a, n, count - 1) + choose(n, count - 1) * a.power(count - 1)
   }
 }
 
 proof fn binomial_theorem(a: Int, n: Int) {
   require n >= 0
-  claim (a + 1).power(n) == expansion(a, n, n + 1)
+  claim (a + 1).power(n) == binomial_sum(a, n, n + 1)
 
   if n == 0 { return }
   binomial_theorem(a, n - 1)
-  next_expansion(a, n - 1, n)
+  next_binomial_sum(a, n - 1, n)
 }
 
-proof fn next_expansion(a: Int, n: Int, count: Int) {
+proof fn next_binomial_sum(a: Int, n: Int, count: Int) {
   require n >= 0, count >= 0
-  claim expansion(a, n + 1, count + 1) == expansion(a, n, count + 1) + a * expansion(a, n, count)
+  claim binomial_sum(a, n + 1, count + 1)
+    == binomial_sum(a, n, count + 1) + a * binomial_sum(a, n, count)
 
-  if count > 0 { next_expansion(a, n, count - 1) }
+  if count > 0 { next_binomial_sum(a, n, count - 1) }
 }
 
 proof fn inner_terms_vanish(a: Int, prime: Int, count: Int) {
   require is_prime(prime), 1 <= count <= prime
-  claim congruent(expansion(a, prime, count), 1, prime)
+  claim congruent(binomial_sum(a, prime, count), 1, prime)
 
   k = count - 1
   if k == 0 { return }
@@ -80,7 +82,7 @@ proof fn inner_terms_vanish(a: Int, prime: Int, count: Int) {
   choose_has_factor(prime, k)
   cancel(k, choose(prime, k), 0, prime)
   scale_congruence(a.power(k), choose(prime, k), 0, prime)
-  add_congruences(expansion(a, prime, k), 1, choose(prime, k) * a.power(k), 0, prime)
+  add_congruences(binomial_sum(a, prime, k), 1, choose(prime, k) * a.power(k), 0, prime)
 }
 
 proof fn choose_has_factor(n: Int, k: Int) {

@@ -6,7 +6,6 @@ import ../stepping { predicted, reproduces, stepped }
 import ./expansions
 import ./massey
 import ./rules
-import ./ties
 
 pub proof fn first_terms_give_residues(series: Series, terms: [Int], divisor: Int) {
   spec (p, q, m) = (series.numerator, series.denominator, series.modulus)
@@ -16,7 +15,7 @@ pub proof fn first_terms_give_residues(series: Series, terms: [Int], divisor: In
 
   claim every n in 0..terms.size { sequence[n] % divisor == residue(terms[n], divisor) } by {
     expansions.expansion_expands(p, q, terms.size, m)
-    ties.expansions_agree(series, terms, sequence)
+    expansions.expansions_agree(series, terms, sequence)
     congruent_modulo_divisor(sequence[n], terms[n], m, divisor)
   }
 }
@@ -47,7 +46,7 @@ pub proof fn stepping_keeps_remainders(lower: Series, upper: Series, start: [Int
   sequence = expansion(upper.numerator, upper.denominator, length, m)
   reduced = sequence.map(term => residue(term, divisor))
   expansions.expansion_expands(upper.numerator, upper.denominator, length, m)
-  ties.expansions_agree(upper, start, sequence)
+  expansions.expansions_agree(upper, start, sequence)
   prove every n in 0..start.size { congruent(reduced[n], start[n], divisor) } by {
     congruent_modulo_divisor(sequence[n], start[n], m, divisor)
   }

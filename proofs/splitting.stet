@@ -15,9 +15,7 @@ pub proof fn three_products_are_enough(
   require is_product(parts.even, left.even, right.even, m)
   require is_product(parts.odd, left.odd, right.odd, m)
   require is_product(parts.gap, left.gap, right.gap, m)
-  claim every n in 0..a.size + b.size { parts.joined_at(n, m) == residue(product_at(a, b, n), m) }
-
-  prove every n in 0..a.size + b.size {
+  claim every n in 0..a.size + b.size {
     parts.joined_at(n, m) == residue(product_at(a, b, n), m)
   } by {
     (k, j) = (n / 2, n / 2 + n % 2 - 1)

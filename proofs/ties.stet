@@ -1,7 +1,7 @@
 // Why a confirmed answer doesn't depend on which of the shortest rules was found.
 import ../arithmetic/congruence { add_congruences, congruent, residue, scale_congruence }
-import ../arithmetic/products { is_reduced, product_at }
-import ../series/series { Series, expands }
+import ../arithmetic/products { is_reduced }
+import ../series/series { Series }
 import ../stepping { predicted, reproduces, stepped }
 import ./expansions
 import ./rules
@@ -15,7 +15,7 @@ pub proof fn settled_rules_agree(series: Series, terms: [Int], count: Int) {
   (rule, m, length) = (series.rule(), series.modulus, max(count, terms.size))
   sequence = stepped(rule, terms, length, m)
   rules.stepping_expands_series(series, terms, length - 1)
-  expansions_agree(series, terms, sequence)
+  expansions.expansions_agree(series, terms, sequence)
   rules.spare_terms_are_predicted(series, sequence, sequence)
   rules.stepping_follows_rule(rule, terms, length, m)
   stepping_is_unique(rule, terms, sequence, count, m)
@@ -35,25 +35,6 @@ pub proof fn settled_rules_agree(series: Series, terms: [Int], count: Int) {
     prove reproduces(other, settling, m)
     stepping_is_unique(other, terms, sequence, count, m)
   }
-}
-
-pub proof fn expansions_agree(series: Series, terms: [Int], sequence: [Int]) {
-  spec (p, q, m) = (series.numerator, series.denominator, series.modulus)
-
-  require expands(p, q, terms, m), expands(p, q, sequence, m), is_reduced(sequence, m)
-  require 0 < terms.size <= sequence.size
-
-  claim every n in 0..terms.size { sequence[n] == residue(terms[n], m) }
-
-  residues = terms.map(term => residue(term, m))
-  prove every n in 0..terms.size {
-    congruent(product_at(q, terms, n), product_at(q, residues, n), m)
-  } by {
-    products.congruent_factors(q, terms, residues, n, q.size, m)
-  }
-
-  expansions.expansion_is_unique(p, q, residues, terms.size - 1, m)
-  expansions.expansion_is_unique(p, q, sequence, terms.size - 1, m)
 }
 
 proof fn stepping_is_unique(rule: [Int], start: [Int], sequence: [Int], count: Int, m: Int) {

@@ -61,7 +61,7 @@ pub fn Columns.load(edit self, series: Series) -> List<ComplexRow> {
   var values = List.filled(@angles().size * @stride(), ComplexRow.zero())
   for column in 0..@rows / 2 {
     for chunk in 0..2 * chunks {
-      @column[0][chunk] = @lattice.pairs_for(row_of(series, chunk * @rows / 2 + column))
+      @column[0][chunk] = @lattice.pairs_for(four_of_each(series, chunk * @rows / 2 + column))
     }
 
     @spread_alone(column, edit values)
@@ -78,7 +78,8 @@ simd fn Columns.spread_alone(edit self, column: Size, edit values: [ComplexRow])
   }
 }
 
-fn row_of(series: Series, row: Size) -> [u64; 8] {
+// Returns four of the numerator's coefficients, from 4 * row on, and then the denominator's.
+fn four_of_each(series: Series, row: Size) -> [u64; 8] {
   (top, bottom) = (series.numerator_row(row / 2), series.denominator_row(row / 2))
   var residues = [u64(0); 8]
   for i in 0..4 {

@@ -26,11 +26,15 @@ pub spec fn Series.rule(self) -> [Int] {
 }
 
 // Returns the numerator's coefficients from 8 * number on, with zeros after its end.
-pub fn Series.numerator_row(self, number: Size) -> [u64; 8] { row_of(@numerator, number) }
+pub fn Series.numerator_row(self, number: Size) -> [u64; 8] {
+  eight_coefficients(@numerator, number)
+}
 
-pub fn Series.denominator_row(self, number: Size) -> [u64; 8] { row_of(@denominator, number) }
+pub fn Series.denominator_row(self, number: Size) -> [u64; 8] {
+  eight_coefficients(@denominator, number)
+}
 
-fn row_of(polynomial: [u64], number: Size) -> [u64; 8] {
+fn eight_coefficients(polynomial: [u64], number: Size) -> [u64; 8] {
   var row = [u64(0); 8]
   for at in 8 * number..min(8 * number + 8, polynomial.size) { row[at % 8] = polynomial[at] }
   row
