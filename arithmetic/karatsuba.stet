@@ -43,6 +43,7 @@ pub fn half_product(a: [u64], b: [u64], parity: Size, modulus: Modulus) -> List<
 
   var half = List.filled(a.size, u64(0))
   for k in 0..a.size {
+    // The coefficients so far are right.
     invariant every i in 0..k {
       half[i] == residue(product_at(a, b, 2 * i + parity), modulus)
     }

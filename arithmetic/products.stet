@@ -136,8 +136,6 @@ proof fn one_changes_nothing(a: [Int], b: [Int], n: Int, count: Int) {
   if 0 <= degree < b.size {
     zeros_add_nothing(b, [1], degree, 0, degree)
     zeros_add_nothing(b, [1], degree, degree + 1, b.size)
-  } else {
-    zeros_add_nothing(b, [1], degree, 0, b.size)
   }
 }
 

@@ -82,7 +82,6 @@ pub proof fn row_adds_nibble(sum: u8, p: [Int], q: [Int], row: Int, at: Int, pie
     }
 
     binary_table.bit_of_entry(q, row, at - piece, bit)
-    binary_table.adding_bits(sum, added, bit)
   }
 }
 

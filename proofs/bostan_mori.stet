@@ -85,6 +85,7 @@ proof fn both_sides_can_be_multiplied(
   prove every i in 0..n + 1 {
     congruent(coefficient(product(terms, q), i), coefficient(p, i), m)
   } by {
+    // It's known of Q times the terms, which is the same product.
     coefficient_of_product(terms, q, i)
     commutes(terms, q, i)
   }

@@ -103,8 +103,9 @@ pub proof fn scaled_discrepancy_is_divisible(x: Int, y: Int, d: Int, e: Int, div
   require m % d == 0, m % e == 0, d % divisor == 0, y % divisor == 0
   claim residue(d / divisor * x, m) % e == 0
 
-  // Once scaled, the left side is a multiple of m. So the right one is too.
   scale = d / divisor
+
+  // Once scaled, the left side is a multiple of m. So the right one is too.
   differ_by_multiple(scale * (m / d * y), 0, y / divisor, m)
   scale_congruence(scale, m / d * y, m / e * x, m)
 

@@ -22,9 +22,9 @@ pub proof fn three_products_are_enough(
     (even, odd) = (product_at(left.even, right.even, k), product_at(left.odd, right.odd, j))
 
     // Each of these degrees may be outside its list.
+    holds_at_any_degree(parts.gap, left.gap, right.gap, k, m)
     holds_at_any_degree(parts.even, left.even, right.even, k, m)
     holds_at_any_degree(parts.odd, left.odd, right.odd, j, m)
-    holds_at_any_degree(parts.gap, left.gap, right.gap, k, m)
 
     add_congruences(residue(even, m), even, residue(odd, m), odd, m)
     if n % 2 == 0 {

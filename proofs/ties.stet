@@ -31,8 +31,10 @@ pub proof fn settled_rules_agree(series: Series, terms: [Int], count: Int) {
       same_prediction(other, terms, settling, n, m)
     }
 
-    // It fits the first 2L terms, so it fits the whole sequence, which is then what it steps to.
+    // It fits the first 2L terms, so it fits the whole sequence.
     prove reproduces(other, settling, m)
+
+    // That sequence is then what it steps to.
     stepping_is_unique(other, terms, sequence, count, m)
   }
 }
