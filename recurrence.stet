@@ -228,7 +228,7 @@ pub fn Rule.modulo(self, divisor: u64) -> Rule fails ModulusTooSmall | NotADivis
 
   // Reducing the coefficients would give a rule that fits, but not always the shortest. So this
   // starts again from the supplied terms, which the series reproduces.
-  residues = @series.first_terms(@supplied_terms).map(term => term % divisor)
+  residues = @series.first_terms(@supplied_terms).map(term => term % checked.value)
   proof divisors.first_terms_give_residues(@series, @supplied.terms, divisor)
   lower = rule_for(residues, checked, @supplied)
   proof divisors.rule_fits_modulo_divisor(@coefficients(), @supplied.terms, @modulus(), divisor)

@@ -11,7 +11,7 @@ pub inline fn add(a: u64, b: u64, modulus: Modulus) -> u64 {
   claim result == residue(a + b, modulus)
 
   // The sum itself may not fit in a word, so it isn't what's compared.
-  room = modulus - b
+  room = modulus -% b
   a -% room +% (modulus & (0 -% u64(a < room)))
 }
 
