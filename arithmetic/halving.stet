@@ -5,7 +5,6 @@
 // is repeated across a row, and multiplied by a window of four pairs from the other. That wastes
 // fewer lanes at the polynomials' ends than eight results in a vector would. Every loop is
 // unrolled, so the sums that a shorter polynomial doesn't reach cost nothing.
-import arrays
 import ./vectors { Row, lanes }
 
 // The callers' sums are only known to be exact up to this many. A Fourier transform takes over
@@ -24,7 +23,9 @@ pub const most_rows = most_pairs / pairs_per_row
 // The fewest rows that hold this many pairs. It's a type, since an array's size can't be a call.
 pub type Rows<pairs> = [Row; (pairs + pairs_per_row - 1) / pairs_per_row]
 
-inline fn zero_rows<pairs>() -> Rows<pairs> { arrays.filled_by(_ => Row.of(0.0)) }
+inline fn zero_rows<pairs>() -> Rows<pairs> { zeros() }
+
+inline fn zeros<count>() -> [Row; count] { [Row.of(0.0); count] }
 
 pub inline fn row_count<pairs>() -> Size { zero_rows<pairs>().size }
 
